@@ -1,0 +1,73 @@
+// A slow and obvious model, which writes out every form of a meter as text. It calls none of the
+// program's functions.
+import ./prosody { Foot, Length, Mark, Slot }
+
+// These are small, so that a meter has few enough forms to list, and lines often fit.
+pub type SmallFoot = List<Length> where it.size <= 3
+pub type SmallSlot = List<SmallFoot> where 1 <= it.size <= 3
+pub type SmallMeter = List<SmallSlot> where it.size <= 4
+
+pub fn slots_from(meter: SmallMeter) -> List<Slot> {
+  meter.map(slot => Slot { feet: slot.map(lengths => Foot { lengths }) })
+}
+
+// Reads slots such as "=-==|--== |-", where an empty choice is an empty foot.
+pub fn slots_of(text: Str) -> List<Slot> {
+  text.words().map(slot => Slot { feet: slot.split('|').map(foot => foot_of(foot)) })
+}
+
+fn foot_of(text: Str) -> Foot {
+  Foot { lengths: text.bytes.map(symbol => if symbol == '=' { Length.long } else { Length.short }) }
+}
+
+pub fn marks_of(text: Str) -> List<Mark> {
+  text.bytes.map(symbol => match symbol {
+    '=' => Mark.long
+    '-' => Mark.short
+    else => Mark.flexible
+  })
+}
+
+pub fn foot_text(foot: Foot) -> Text {
+  foot.lengths.map(length => if length == :long { "=" } else { "-" }).join("")
+}
+
+// Lists every way to fill the slots, such as ["=-==", "-=-=", "==", ""].
+pub fn forms(slots: [Slot]) -> List<List<Text>> {
+  last = slots.last() else return [[]]
+  var longer = List<List<Text>>()
+  for foot in last.feet {
+    for form in forms(slots[..slots.size - 1]) { longer.push(form + [foot_text(foot)]) }
+  }
+
+  longer
+}
+
+// Counts the syllables at the start of a line that agree with a pattern.
+pub fn agreement(pattern: Str, line: Str) -> Int {
+  shared = min(pattern.size, line.size)
+  for at in 0..shared {
+    if line[at] != '~' and line[at] != pattern[at] { return at }
+  }
+
+  shared
+}
+
+// Returns the form that the line should be divided into, if it has one.
+pub fn division(slots: [Slot], line: Str) -> List<Text>? {
+  forms(slots).first_where(form => {
+    pattern = form.join("")
+    pattern.size == line.size and agreement(pattern, line) == line.size
+  })
+}
+
+// Lists every line of up to `max_size` syllables.
+pub fn all_lines(max_size: Int) -> List<Text> {
+  if max_size == 0 { return [""] }
+  var lines: List<Text> = [""]
+  for rest in all_lines(max_size - 1) {
+    for symbol in ["=", "-", "~"] { lines.push("{symbol}{rest}") }
+  }
+
+  lines
+}

@@ -1,0 +1,30 @@
+// The terms that the table, the poem and the matcher share.
+
+// The length of a syllable in a meter.
+pub table Length | symbol: Char {
+  long           | '='
+  short          | '-'
+}
+
+// How an editor has marked a syllable of a line.
+pub table Mark | symbol: Char {
+  long         | '='
+  short        | '-'
+  flexible     | '~'
+}
+
+// A foot that the table writes as bare marks has an empty name.
+pub data Foot { name: Text = "", lengths: List<Length> }
+
+// A place in a meter, which exactly one of its feet has to fill. The first is preferred, and the
+// others are its substitutions. An optional extra syllable is a slot that also has an empty foot.
+pub data Slot { feet: List<Foot> }
+
+pub data Meter { name: Text, slots: List<Slot> }
+
+pub table Mark.can_be(self, length: Length) -> Bool {
+  :flexible | _      => true
+  :long     | :long  => true
+  :short    | :short => true
+  _         | _      => false
+}
