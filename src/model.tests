@@ -61,6 +61,13 @@ pub fn division(slots: [Slot], line: Str) -> List<Text>? {
   })
 }
 
+// Returns how many syllables the best form agrees with, and whether such a form has any more.
+pub fn furthest(slots: [Slot], line: Str) -> (Int, Bool) {
+  patterns = forms(slots).map(form => form.join(""))
+  best = patterns.map(pattern => agreement(pattern, line)).max() else panic("a meter has a form")
+  (best, patterns.any(pattern => agreement(pattern, line) == best and pattern.size > best))
+}
+
 // Lists every line of up to `max_size` syllables.
 pub fn all_lines(max_size: Int) -> List<Text> {
   if max_size == 0 { return [""] }

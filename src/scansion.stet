@@ -4,11 +4,28 @@
 // keeps just the positions in the line where each slot can begin.
 import ./prosody { Foot, Length, Mark, Slot }
 
-// Divides a line into one foot for each slot. Returns none if the line doesn't fit.
-pub fn divide(slots: [Slot], marks: [Mark]) -> List<Foot>? {
-  boundaries = find_boundaries(slots, marks)
-  if not boundaries[slots.size].has(marks.size) { return none }
+pub type Scansion = fits(List<Foot>) | misses(Miss)
 
+// `at` is how many syllables the best reading gets past, and so the index of the one that fails.
+pub data Miss { at: Size, reason: Reason }
+
+pub type Reason =
+  | wrong_length  // The meter can go on, but only with the other length.
+  | left_over     // The meter can't go on.
+  | ends_early    // The line has no more syllables.
+
+// Divides a line into one foot for each slot, or finds where that fails.
+pub fn scan(slots: [Slot], marks: [Mark]) -> Scansion {
+  boundaries = find_boundaries(slots, marks)
+  if boundaries[slots.size].has(marks.size) {
+    :fits(trace_feet(slots, marks, boundaries))
+  } else {
+    :misses(find_miss(slots, marks, boundaries))
+  }
+}
+
+// Works back from the end of a line that fits, and takes each slot's first foot that leads there.
+fn trace_feet(slots: [Slot], marks: [Mark], boundaries: [Set<Int>]) -> List<Foot> {
   var feet = List<Foot>(), end = marks.size
   for index in reverse 0..slots.size {
     foot = slots[index].feet.first_where(foot => {
@@ -21,6 +38,26 @@ pub fn divide(slots: [Slot], marks: [Mark]) -> List<Foot>? {
   }
 
   feet
+}
+
+// Finds how far any reading gets, which may be into the middle of a foot.
+fn find_miss(slots: [Slot], marks: [Mark], boundaries: [Set<Int>]) -> Miss {
+  var furthest = 0, furthest_inside_foot = -1
+  for index, slot in slots {
+    for start in boundaries[index] {
+      for foot in slot.feet {
+        matching = count_matching(foot.lengths, marks, start)
+        furthest = max(furthest, start + matching)
+        if matching < foot.lengths.size {
+          furthest_inside_foot = max(furthest_inside_foot, start + matching)
+        }
+      }
+    }
+  }
+
+  if furthest == marks.size { return Miss { at: furthest, reason: :ends_early } }
+  can_go_on = furthest_inside_foot == furthest
+  Miss { at: furthest, reason: if can_go_on { :wrong_length } else { :left_over } }
 }
 
 // For each number of slots, from none to all, finds how many syllables those slots can take up.
