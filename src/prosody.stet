@@ -28,3 +28,5 @@ pub table Mark.can_be(self, length: Length) -> Bool {
   :short    | :short => true
   _         | _      => false
 }
+
+pub fn Mark.of_symbol(symbol: Char) -> Mark? { Mark.all.first_where(mark => mark.symbol == symbol) }

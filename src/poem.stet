@@ -1,0 +1,51 @@
+// Reads a marked poem. Each word of a line is either one syllable and its mark, as in `naa=`, or a
+// run of bare marks, as in `=-~=`.
+import unicode
+import ./prosody { Mark }
+import ./source { Line, Mistake }
+
+// A bare mark is a syllable with no text.
+pub data Syllable { text: Text, mark: Mark }
+
+// One line of the poem. `line_number` is its line in the file.
+pub data Verse { line_number: Int, syllables: List<Syllable> }
+
+pub fn Verse.marks(self) -> List<Mark> { @syllables.map(syllable => syllable.mark) }
+
+pub fn parse(text: Str) -> List<Verse> {
+  verses = source.content_lines(text).map(line => parse_verse(line))
+  if verses.is_empty() {
+    fail Mistake { line_number: none, message: "the poem has no lines" }
+  }
+
+  verses
+}
+
+fn parse_verse(line: Line) -> Verse {
+  Verse {
+    line_number: line.number,
+    syllables: unicode.words(line.text).flat_map(word => parse_word(word, line)),
+  }
+}
+
+fn parse_word(word: Str, line: Line) -> List<Syllable> {
+  // Handbooks write x for a flexible syllable, so `x=` mustn't pass for one long syllable.
+  if word.lower_ascii().contains("x")
+      and word.chars.all(char => is_mark(char) or char is 'x' | 'X') {
+    fail line.mistake("\"{word}\" has an x for a mark: write ~ for a flexible syllable")
+  }
+
+  (text, symbols) = unicode.split_suffix_where(word, char => is_mark(char))
+  marks = symbols.chars.filter_map(symbol => Mark.of_symbol(symbol))
+  if marks.is_empty() {
+    fail line.mistake("\"{word}\" has to end with a mark: =, - or ~")
+  }
+
+  if text.chars.any(char => is_mark(char)) or (not text.is_empty() and marks.size > 1) {
+    fail line.mistake("\"{word}\" has more than one mark: put a space between syllables")
+  }
+
+  marks.map(mark => Syllable { text, mark })
+}
+
+fn is_mark(char: Char) -> Bool { Mark.of_symbol(char) is not none }
