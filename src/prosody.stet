@@ -20,6 +20,8 @@ pub data Foot { name: Text = "", lengths: List<Length> }
 // others are its substitutions. An optional extra syllable is a slot that also has an empty foot.
 pub data Slot { feet: List<Foot> }
 
+pub fn Slot.is_optional(self) -> Bool { @feet.any(foot => foot.lengths.is_empty()) }
+
 pub data Meter { name: Text, slots: List<Slot> }
 
 pub table Mark.can_be(self, length: Length) -> Bool {
@@ -30,3 +32,7 @@ pub table Mark.can_be(self, length: Length) -> Bool {
 }
 
 pub fn Mark.of_symbol(symbol: Char) -> Mark? { Mark.all.first_where(mark => mark.symbol == symbol) }
+
+pub fn Length.of_symbol(symbol: Char) -> Length? {
+  Length.all.first_where(length => length.symbol == symbol)
+}

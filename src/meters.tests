@@ -1,0 +1,64 @@
+import ./model { slots_of }
+
+fn mistake_in(text: Str) -> Text {
+  _ = parse(text) catch mistake { return "{mistake.line_number else 0}: {mistake.message}" }
+  "none"
+}
+
+test "a meter has feet, substitutions and extras" {
+  expect parse("meter Khafif musaddas : =-== | --== / - = - = / ==|--= / ( - )\nmeter خفیف:(-|=)/=")
+    == [
+      Meter { name: "Khafif musaddas", slots: slots_of("=-==|--== -=-= ==|--= |-") },
+      Meter { name: "خفیف", slots: slots_of("|-|= =") },
+    ]
+}
+
+test "a foot's name is found whatever its case, and however its accents were typed" {
+  foot = Foot { name: "faʿūl", lengths: [:short, :long, :short] }
+  expect parse("foot faʿūl: -=-\nmeter faʿūl: Faʿu\u{304}l")
+    == [Meter { name: "faʿūl", slots: [Slot { feet: [foot] }] }]
+}
+
+test "a line has to define a named foot or meter" {
+  expect mistake_in(each("meter A", "metre A: =", "A: =", ":"))
+    == `1: expected "foot NAME: SYLLABLES" or "meter NAME: FEET"`
+  expect mistake_in("meter : =") == "1: the meter has no name"
+  expect mistake_in("# nothing\nfoot a: =") == "0: the table has no meters"
+}
+
+test "a name means one thing" {
+  expect mistake_in("meter A: =\nmeter a: -") == `2: there's already a meter named "a"`
+  expect mistake_in("foot a: =\nfoot a: -") == `2: there's already a foot named "a"`
+  expect mistake_in("meter A: a\nfoot a: =") == `1: no foot named "a" is defined above`
+  expect mistake_in("foot {each("=-", "a/b", "a|b", "(a)")}: =")
+    == "1: a foot's name can't be just marks, or have /, | or parentheses in it"
+}
+
+test "a foot has one or more syllables, and none is flexible" {
+  expect mistake_in(each("foot a:", "meter A:", "meter A: =/", "meter A: =|", "meter A: =/()"))
+    == "1: a foot has no syllables"
+  expect mistake_in("meter A: =~") == `1: a foot's syllables are = or -, but "=~" has "~"`
+  expect mistake_in("foot a: x=") == `1: a foot's syllables are = or -, but "x=" has "x"`
+}
+
+test "an extra stands by itself, beside a foot that's required" {
+  expect mistake_in("meter A: {each("== (-)", "= / (-", "= / (-) | (=)", "(= / -)", "= / (")}")
+    == `1: parentheses go around all that's between two slashes, as in "== / (-)"`
+  expect mistake_in("meter A: (-) / (=)") == "1: a meter needs a foot that isn't optional"
+}
+
+type WrittenFoot = List<Length> where it.size > 0
+type Choices = List<WrittenFoot> where it.size > 0
+
+test "a meter that's written is read back" (first: Choices, rest: List<(Choices, Bool)>) {
+  var parts = List<Text>(), slots = List<Slot>()
+  for (choices, is_extra) in [(first, false)] + rest {
+    var feet = choices.map(lengths => Foot { lengths })
+    written = feet.map(foot => model.foot_text(foot)).join(" | ")
+    parts.push(if is_extra { "({written})" } else { written })
+    if is_extra { feet.insert(0, Foot { lengths: [] }) }
+    slots.push(Slot { feet })
+  }
+
+  expect parse("meter A: {parts.join(" / ")}") == [Meter { name: "A", slots }]
+}
