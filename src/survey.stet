@@ -1,0 +1,57 @@
+// Fits a whole poem to a whole table.
+import ./poem { Verse }
+import ./prosody { Meter }
+import ./scansion { Scansion }
+
+// How one line fares in one meter.
+pub data Finding { meter_name: Text, scansion: Scansion }
+
+// Returns the meters that every line fits, in the table's order.
+pub fn shared_meters(meters: [Meter], verses: [Verse]) -> List<Meter> {
+  meters.filter(meter => verses.all(verse => is_fit(meter, verse)))
+}
+
+// Returns the meters that fit the most lines, or none if nothing fits. The poem was probably meant
+// to be in one of these.
+pub fn likeliest_meters(meters: [Meter], verses: [Verse]) -> List<Meter> {
+  var likeliest = List<Meter>(), most = 1
+  for meter in meters {
+    count = verses.count(verse => is_fit(meter, verse))
+    if count > most { likeliest.clear() }
+    if count >= most { likeliest.push(meter) }
+    most = max(most, count)
+  }
+
+  likeliest
+}
+
+// Returns every fit of a line, and then its misses in the likeliest meters. If there are no such
+// meters, the misses are those that get furthest.
+pub fn findings(meters: [Meter], likeliest: [Meter], verse: Verse) -> List<Finding> {
+  everywhere = scan_all(meters, verse)
+  fits = everywhere.filter(finding => finding.scansion is :fits(_))
+  misses = if likeliest.is_empty() {
+    furthest = everywhere.filter_map(finding => finding.fails_at()).max()
+    everywhere.filter(finding => finding.fails_at() is some(at) and at == furthest)
+  } else {
+    scan_all(likeliest, verse).filter(finding => finding.scansion is :misses(_))
+  }
+
+  fits + misses
+}
+
+fn scan_all(meters: [Meter], verse: Verse) -> List<Finding> {
+  marks = verse.marks()
+  meters.map(meter => Finding {
+    meter_name: meter.name,
+    scansion: scansion.scan(meter.slots, marks),
+  })
+}
+
+fn is_fit(meter: Meter, verse: Verse) -> Bool {
+  scansion.scan(meter.slots, verse.marks()) is :fits(_)
+}
+
+fn Finding.fails_at(self) -> Size? {
+  if @scansion is :misses(miss) { miss.at } else { none }
+}
