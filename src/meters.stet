@@ -68,8 +68,11 @@ fn parse_meter(definition: Definition, feet: NamedFeet, line: Line) -> Meter {
 
 fn parse_slot(text: Str, feet: NamedFeet, line: Line) -> Slot {
   if text.starts_with("(") and text.ends_with(")") {
+    choices = parse_choices(text[1..text.size - 1], feet, line)
+    extras = choices.map(foot => Foot { ..foot, is_extra: true })
+
     // The empty foot comes first, so that an extra is used only when it's needed.
-    Slot { feet: [Foot { lengths: [] }] + parse_choices(text[1..text.size - 1], feet, line) }
+    Slot { feet: [Foot { lengths: [] }] + extras }
   } else {
     Slot { feet: parse_choices(text, feet, line) }
   }

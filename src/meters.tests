@@ -53,7 +53,7 @@ type Choices = List<WrittenFoot> where it.size > 0
 test "a meter that's written is read back" (first: Choices, rest: List<(Choices, Bool)>) {
   var parts = List<Text>(), slots = List<Slot>()
   for (choices, is_extra) in [(first, false)] + rest {
-    var feet = choices.map(lengths => Foot { lengths })
+    var feet = choices.map(lengths => Foot { lengths, is_extra })
     written = feet.map(foot => model.foot_text(foot)).join(" | ")
     parts.push(if is_extra { "({written})" } else { written })
     if is_extra { feet.insert(0, Foot { lengths: [] }) }

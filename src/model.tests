@@ -11,13 +11,15 @@ pub fn slots_from(meter: SmallMeter) -> List<Slot> {
   meter.map(slot => Slot { feet: slot.map(lengths => Foot { lengths }) })
 }
 
-// Reads slots such as "=-==|--== |-", where an empty choice is an empty foot.
+// Reads slots such as "=-==|--== |-", where a slot that begins with an empty foot is an extra.
 pub fn slots_of(text: Str) -> List<Slot> {
-  text.words().map(slot => Slot { feet: slot.split('|').map(foot => foot_of(foot)) })
+  text.words()
+    .map(slot => Slot { feet: slot.split('|').map(foot => foot_of(foot, slot.starts_with("|"))) })
 }
 
-fn foot_of(text: Str) -> Foot {
-  Foot { lengths: text.bytes.map(symbol => if symbol == '=' { Length.long } else { Length.short }) }
+fn foot_of(text: Str, is_optional: Bool) -> Foot {
+  lengths = text.bytes.map(symbol => if symbol == '=' { Length.long } else { Length.short })
+  Foot { lengths, is_extra: is_optional and not text.is_empty() }
 }
 
 pub fn marks_of(text: Str) -> List<Mark> {

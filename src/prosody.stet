@@ -14,7 +14,7 @@ pub table Mark | symbol: Char {
 }
 
 // A foot that the table writes as bare marks has an empty name.
-pub data Foot { name: Text = "", lengths: List<Length> }
+pub data Foot { name: Text = "", lengths: List<Length>, is_extra: Bool = false }
 
 // A place in a meter, which exactly one of its feet has to fill. The first is preferred, and the
 // others are its substitutions. An optional extra syllable is a slot that also has an empty foot.

@@ -1,0 +1,74 @@
+// Writes the results as text.
+import unicode
+import ./poem { Syllable, Verse }
+import ./prosody { Foot, Meter }
+import ./scansion { Miss }
+import ./survey { Finding }
+
+pub fn heading(shared: [Meter]) -> Text {
+  if shared.is_empty() { return "No meter fits every line.\n" }
+  names = shared.map(meter => "  {meter.name}\n").join("")
+  "Every line fits {shared.size.with_noun("meter", "meters")}:\n{names}"
+}
+
+pub fn paragraph(verse: Verse, finding: Finding) -> Text {
+  line = "Line {verse.line_number}"
+  match finding.scansion {
+    :fits(feet) => "{line} fits {finding.meter_name}:\n{division(verse.syllables, feet)}"
+    :misses(miss) => {
+      "{line} fails {finding.meter_name} at syllable {miss.at + 1}: "
+        + "{explanation(verse.syllables, miss)}\n  {pointed_line(verse.syllables, miss.at)}\n"
+    }
+  }
+}
+
+// Lays out a column for each foot, with rows for the line as it's marked, the lengths as they're
+// read, and the feet's names if the table gives any.
+fn division(syllables: [Syllable], feet: [Foot]) -> Text {
+  var marked = List<Text>(), lengths = List<Text>(), names = List<Text>(), start = 0
+  for foot in feet {
+    if foot.lengths.is_empty() { continue }  // The line doesn't use this extra.
+    end = start + foot.lengths.size
+    symbols = foot.lengths.map(length => "{length.symbol}").join(" ")
+    marked.push(syllables[start..end].map(syllable => written(syllable)).join(" "))
+    lengths.push(if foot.is_extra { "({symbols})" } else { symbols })
+    names.push(
+      if not foot.name.is_empty() { foot.name } else if foot.is_extra { "extra" } else { symbols }
+    )
+    start = end
+  }
+
+  var rows: List<List<Text>> = [row(marked), row(lengths)]
+  if feet.any(foot => not foot.name.is_empty()) { rows.push(row(names)) }
+  unicode.format_table(rows, [])
+}
+
+// The empty first cell indents the row.
+fn row(cells: [Text]) -> List<Text> {
+  var separated = List<Text>()
+  for index, cell in cells {
+    separated.push(if index == 0 { "" } else { "/" })
+    separated.push(cell)
+  }
+
+  separated
+}
+
+fn explanation(syllables: [Syllable], miss: Miss) -> Str {
+  match miss.reason {
+    :wrong_length if syllables[miss.at].mark == :long =>
+      "it's long, and only a short one can come here."
+    :wrong_length => "it's short, and only a long one can come here."
+    :left_over => "the meter has already ended."
+    :ends_early => "the line ends, but the meter goes on."
+  }
+}
+
+// Puts brackets around one syllable, or after the last one if it's missing.
+fn pointed_line(syllables: [Syllable], at: Size) -> Text {
+  var words = syllables.map(syllable => written(syllable))
+  if at == words.size { words.push("[ ]") } else { words[at] = "[{words[at]}]" }
+  words.join(" ")
+}
+
+fn written(syllable: Syllable) -> Text { "{syllable.text}{syllable.mark.symbol}" }

@@ -1,0 +1,45 @@
+import ./meters
+
+fn paragraph_for(table_text: Str, line: Str) -> Text {
+  all = meters.parse(table_text)
+  verse = poem.parse(line)[0]
+  paragraph(verse, survey.findings(all, all, verse)[0])
+}
+
+test "the heading lists every shared meter, or says that there's none" {
+  both = meters.parse("meter A: =\nmeter B: -")
+  expect heading([]) == "No meter fits every line.\n"
+  expect heading(both[..1]) == "Every line fits 1 meter:\n  A\n"
+  expect heading(both) == "Every line fits 2 meters:\n  A\n  B\n"
+}
+
+test "a division shows how each flexible syllable is read, and only the extras that are used" {
+  expect paragraph_for("meter A: =- / (-) / == / (-)", "~~=~~") == """
+    Line 1 fits A:
+      ~ ~  /  = ~  /  ~
+      = -  /  = =  /  (-)
+
+    """
+}
+
+test "a division has the syllables' text and the feet's names" {
+  expect paragraph_for("foot faʿūlun: -==\nmeter A: faʿūlun / -= / (-)", "si- tā= ro~ se~ yār= r-")
+    == """
+      Line 1 fits A:
+        si- tā= ro~  /  se~ yār=  /  r-
+        - = =        /  - =       /  (-)
+        faʿūlun      /  - =       /  extra
+
+      """
+}
+
+test "a miss points at its syllable, and says what's wrong" {
+  expect paragraph_for("meter A: =-=", "a= b= c=")
+    == "Line 1 fails A at syllable 2: it's long, and only a short one can come here.\n  a= [b=] c=\n"
+  expect paragraph_for("meter A: =-=", "--=")
+    == "Line 1 fails A at syllable 1: it's short, and only a long one can come here.\n  [-] - =\n"
+  expect paragraph_for("meter A: =-=", "=-=~=")
+    == "Line 1 fails A at syllable 4: the meter has already ended.\n  = - = [~] =\n"
+  expect paragraph_for("meter A: =-=", "=-")
+    == "Line 1 fails A at syllable 3: the line ends, but the meter goes on.\n  = - [ ]\n"
+}
