@@ -34,9 +34,10 @@ fn trace_feet(slots: [Slot], marks: [Mark], boundaries: [Set<Int>]) -> List<Foot
     }) else panic("every boundary is the end of a foot that fits")
 
     end -= foot.lengths.size
-    feet.insert(0, foot)
+    feet.push(foot)
   }
 
+  feet.reverse()
   feet
 }
 
