@@ -3,6 +3,9 @@
 // A meter has exponentially many forms, so they aren't tried one by one. A pass over the slots
 // keeps just the positions in the line where each slot can begin.
 import ./prosody { Foot, Length, Mark, Slot }
+import ./reading { follows, is_division, is_permitted, pattern, respects }
+
+part proofs/scansion
 
 pub type Scansion = fits(List<Foot>) | misses(Miss)
 
@@ -16,7 +19,16 @@ pub type Reason =
 
 // Divides a line into one foot for each slot, or finds where that fails.
 pub fn scan(slots: [Slot], marks: [Mark]) -> Scansion {
+  claim if result is :fits(feet) { is_division(slots, marks, feet) }
+  claim (result is :fits(_)) == reading.fits(slots, marks)
+
   boundaries = find_boundaries(slots, marks)
+  prove every feet: List<Foot> {
+    if is_division(slots, marks, feet) { boundaries[slots.size].has(marks.size) }
+  } by {
+    ends_at_boundary(slots, marks, boundaries, feet)
+  }
+
   if boundaries[slots.size].has(marks.size) {
     :fits(trace_feet(slots, marks, boundaries))
   } else {
@@ -26,14 +38,24 @@ pub fn scan(slots: [Slot], marks: [Mark]) -> Scansion {
 
 // Works back from the end of a line that fits, and takes each slot's first foot that leads there.
 fn trace_feet(slots: [Slot], marks: [Mark], boundaries: [Set<Int>]) -> List<Foot> {
+  proved require are_boundaries(slots, marks, boundaries), boundaries[slots.size].has(marks.size)
+  claim is_division(slots, marks, result)
+
   var feet = List<Foot>(), end = marks.size
   for index in reverse 0..slots.size {
+    invariant boundaries[index].has(end) and feet.size == slots.size - index
+    invariant every back, foot in feet { slots[slots.size - 1 - back].feet.has(foot) }
+    invariant end + pattern(feet.reversed()).size == marks.size
+    invariant follows_from(marks, end, pattern(feet.reversed()), marks.size - end)
+
     foot = slots[index].feet.first_where(foot => {
       start = end - foot.lengths.size
       boundaries[index].has(start) and foot_fits(foot, marks, start)
     }) else panic("every boundary is the end of a foot that fits")
 
     end -= foot.lengths.size
+    prove (feet + [foot]).reversed() == [foot] + feet.reversed()
+    prove pattern((feet + [foot]).reversed()) == foot.lengths + pattern(feet.reversed())
     feet.push(foot)
   }
 
@@ -63,8 +85,12 @@ fn find_miss(slots: [Slot], marks: [Mark], boundaries: [Set<Int>]) -> Miss {
 
 // For each number of slots, from none to all, finds how many syllables those slots can take up.
 fn find_boundaries(slots: [Slot], marks: [Mark]) -> List<Set<Int>> {
+  claim are_boundaries(slots, marks, result)
+
   var boundaries: List<Set<Int>> = [Set.of([0])]
   for index, slot in slots {
+    invariant are_boundaries(slots[..index], marks, boundaries)
+
     boundaries.push(ends_of_slot(slot, marks, boundaries[index]))
   }
 
@@ -72,6 +98,10 @@ fn find_boundaries(slots: [Slot], marks: [Mark]) -> List<Set<Int>> {
 }
 
 fn ends_of_slot(slot: Slot, marks: [Mark], starts: Set<Int>) -> Set<Int> {
+  proved require are_in_line(starts, marks)
+  claim are_in_line(result, marks)
+  claim has_every_end(slot, marks, starts, result) and has_only_ends(slot, marks, starts, result)
+
   var ends = Set<Int>()
   for start in starts {
     for foot in slot.feet {
@@ -83,12 +113,17 @@ fn ends_of_slot(slot: Slot, marks: [Mark], starts: Set<Int>) -> Set<Int> {
 }
 
 fn foot_fits(foot: Foot, marks: [Mark], start: Int) -> Bool {
+  require 0 <= start <= marks.size
+  claim result == fits_at(foot, marks, start)
+
   count_matching(foot.lengths, marks, start) == foot.lengths.size
 }
 
 // Counts the lengths that the line follows from `start`, until it differs or ends.
 fn count_matching(lengths: [Length], marks: [Mark], start: Int) -> Size {
   require 0 <= start <= marks.size
+  claim follows_from(marks, start, lengths, result)
+  claim not follows_from(marks, start, lengths, result + 1)
 
   for offset, length in lengths {
     if start + offset == marks.size or not marks[start + offset].can_be(length) { return offset }
