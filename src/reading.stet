@@ -33,3 +33,11 @@ pub spec fn is_division(slots: [Slot], marks: [Mark], feet: [Foot]) -> Bool {
 pub spec fn fits(slots: [Slot], marks: [Mark]) -> Bool {
   any feet: List<Foot> { is_division(slots, marks, feet) }
 }
+
+// Some reading of the meter gets past the line's first `count` syllables, perhaps partway through
+// its last foot.
+pub spec fn gets_past(slots: [Slot], marks: [Mark], count: Int) -> Bool {
+  any feet: List<Foot> {
+    is_permitted(slots, feet) and follows(marks, pattern(feet), count)
+  }
+}

@@ -3,7 +3,7 @@
 // A meter has exponentially many forms, so they aren't tried one by one. A pass over the slots
 // keeps just the positions in the line where each slot can begin.
 import ./prosody { Foot, Length, Mark, Slot }
-import ./reading { follows, is_division, is_permitted, pattern, respects }
+import ./reading { follows, gets_past, is_division, is_permitted, pattern, respects }
 
 part proofs/scansion
 
@@ -21,6 +21,9 @@ pub type Reason =
 pub fn scan(slots: [Slot], marks: [Mark]) -> Scansion {
   claim if result is :fits(feet) { is_division(slots, marks, feet) }
   claim (result is :fits(_)) == reading.fits(slots, marks)
+  claim if result is :misses(miss) {
+    gets_past(slots, marks, miss.at) and not gets_past(slots, marks, miss.at + 1)
+  }
 
   boundaries = find_boundaries(slots, marks)
   prove every feet: List<Foot> {
@@ -65,17 +68,44 @@ fn trace_feet(slots: [Slot], marks: [Mark], boundaries: [Set<Int>]) -> List<Foot
 
 // Finds how far any reading gets, which may be into the middle of a foot.
 fn find_miss(slots: [Slot], marks: [Mark], boundaries: [Set<Int>]) -> Miss {
+  proved require are_boundaries(slots, marks, boundaries)
+  claim gets_past(slots, marks, result.at) and not gets_past(slots, marks, result.at + 1)
+
   var furthest = 0, furthest_inside_foot = -1
+  proof gets_past_with(slots, marks, [], 0)
   for index, slot in slots {
-    for start in boundaries[index] {
-      for foot in slot.feet {
+    invariant gets_past(slots, marks, furthest)
+    invariant every done in 0..index {
+      slot_stops_by(slots[done], marks, boundaries[done], furthest)
+    }
+
+    spec before_slot = furthest
+    starts = boundaries[index]
+    for start in starts {
+      invariant gets_past(slots, marks, furthest) and furthest >= before_slot
+      invariant every done in starts {
+        _rest.has(done) or every foot in slot.feet { foot_stops_by(foot, marks, done, furthest) }
+      }
+
+      spec before_start = furthest
+      for choice, foot in slot.feet {
+        invariant gets_past(slots, marks, furthest) and furthest >= before_start
+        invariant every done in slot.feet[..choice] { foot_stops_by(done, marks, start, furthest) }
+
         matching = count_matching(foot.lengths, marks, start)
+        proof gets_into_foot(slots, marks, boundaries, index, start, foot, matching)
         furthest = max(furthest, start + matching)
         if matching < foot.lengths.size {
           furthest_inside_foot = max(furthest_inside_foot, start + matching)
         }
       }
     }
+  }
+
+  prove every feet: List<Foot> {
+    if is_permitted(slots, feet) { not follows(marks, pattern(feet), furthest + 1) }
+  } by {
+    reading_stops_by(slots, marks, boundaries, feet, furthest)
   }
 
   if furthest == marks.size { return Miss { at: furthest, reason: :ends_early } }

@@ -59,3 +59,85 @@ proof fn ends_at_boundary(slots: [Slot], marks: [Mark], boundaries: [Set<Int>], 
     prove fits_at(last, marks, pattern(earlier).size)
   }
 }
+
+// Every boundary is the end of some permitted feet that the line follows.
+spec fn feet_before(
+  slots: [Slot],
+  marks: [Mark],
+  boundaries: [Set<Int>],
+  index: Int,
+  end: Int,
+) -> [Foot] {
+  require are_boundaries(slots, marks, boundaries),
+    0 <= index <= slots.size,
+    boundaries[index].has(end)
+  claim result.size == index and is_permitted(slots, result)
+  claim pattern(result).size == end and follows(marks, pattern(result), end)
+  decreases index
+
+  if index == 0 { return [] }
+  last = slots[index - 1].feet.first_where(
+    foot => leads_to(foot, marks, boundaries[index - 1], end)
+  ) else return []
+  earlier = feet_before(slots, marks, boundaries, index - 1, end - last.lengths.size)
+  prove pattern(earlier + [last]) == pattern(earlier) + last.lengths
+  earlier + [last]
+}
+
+proof fn gets_past_with(slots: [Slot], marks: [Mark], feet: List<Foot>, count: Int) {
+  require is_permitted(slots, feet), follows(marks, pattern(feet), count)
+  claim gets_past(slots, marks, count)
+}
+
+proof fn gets_into_foot(
+  slots: [Slot],
+  marks: [Mark],
+  boundaries: [Set<Int>],
+  index: Int,
+  start: Int,
+  foot: Foot,
+  count: Int,
+) {
+  require are_boundaries(slots, marks, boundaries), 0 <= index < slots.size
+  require boundaries[index].has(start), slots[index].feet.has(foot)
+  require follows_from(marks, start, foot.lengths, count)
+  claim gets_past(slots, marks, start + count)
+
+  earlier = feet_before(slots, marks, boundaries, index, start)
+  prove pattern(earlier + [foot]) == pattern(earlier) + foot.lengths
+  gets_past_with(slots, marks, earlier + [foot], start + count)
+}
+
+// A foot that begins at `start`, within the limit, can't be followed beyond it.
+spec fn foot_stops_by(foot: Foot, marks: [Mark], start: Int, limit: Int) -> Bool {
+  start <= limit and not follows_from(marks, start, foot.lengths, limit + 1 - start)
+}
+
+spec fn slot_stops_by(slot: Slot, marks: [Mark], starts: Set<Int>, limit: Int) -> Bool {
+  every start in starts {
+    every foot in slot.feet { foot_stops_by(foot, marks, start, limit) }
+  }
+}
+
+// If no foot gets beyond a limit from any boundary, then no reading of the meter does.
+proof fn reading_stops_by(
+  slots: [Slot],
+  marks: [Mark],
+  boundaries: [Set<Int>],
+  feet: [Foot],
+  limit: Int,
+) {
+  require are_boundaries(slots, marks, boundaries), is_permitted(slots, feet), limit >= 0
+  require every index, slot in slots { slot_stops_by(slot, marks, boundaries[index], limit) }
+  claim not follows(marks, pattern(feet), limit + 1)
+
+  if feet.last() is some(last) and follows(marks, pattern(feet), limit + 1) {
+    earlier = feet[..feet.size - 1]
+    start = pattern(earlier).size
+    prove pattern(feet) == pattern(earlier) + last.lengths
+    reading_stops_by(slots, marks, boundaries, earlier, limit)
+    ends_at_boundary(slots, marks, boundaries, earlier)
+    prove foot_stops_by(last, marks, start, limit)
+    prove follows_from(marks, start, last.lengths, limit + 1 - start)
+  }
+}
