@@ -1,13 +1,26 @@
 // Fits a whole poem to a whole table.
 import ./poem { Verse }
 import ./prosody { Meter }
+import ./reading
 import ./scansion { Scansion }
 
 // How one line fares in one meter.
 pub data Finding { meter_name: Text, scansion: Scansion }
 
+spec fn verse_fits(meter: Meter, verse: Verse) -> Bool {
+  reading.fits(meter.slots, verse.syllables.map(syllable => syllable.mark))
+}
+
 // Returns the meters that every line fits, in the table's order.
 pub fn shared_meters(meters: [Meter], verses: [Verse]) -> List<Meter> {
+  claim every meter in result {
+    meters.has(meter) and every verse in verses { verse_fits(meter, verse) }
+  }
+
+  claim every meter in meters {
+    if (every verse in verses { verse_fits(meter, verse) }) { result.has(meter) }
+  }
+
   meters.filter(meter => verses.all(verse => is_fit(meter, verse)))
 }
 
@@ -49,6 +62,8 @@ fn scan_all(meters: [Meter], verse: Verse) -> List<Finding> {
 }
 
 fn is_fit(meter: Meter, verse: Verse) -> Bool {
+  claim result == verse_fits(meter, verse)
+
   scansion.scan(meter.slots, verse.marks()) is :fits(_)
 }
 
