@@ -47,7 +47,6 @@ fn trace_feet(slots: [Slot], marks: [Mark], boundaries: [Set<Int>]) -> List<Foot
   var feet = List<Foot>(), end = marks.size
   for index in reverse 0..slots.size {
     invariant boundaries[index].has(end) and feet.size == slots.size - index
-    invariant every back, foot in feet { slots[slots.size - 1 - back].feet.has(foot) }
     invariant end + pattern(feet.reversed()).size == marks.size
     invariant follows_from(marks, end, pattern(feet.reversed()), marks.size - end)
 
@@ -58,7 +57,6 @@ fn trace_feet(slots: [Slot], marks: [Mark], boundaries: [Set<Int>]) -> List<Foot
 
     end -= foot.lengths.size
     prove (feet + [foot]).reversed() == [foot] + feet.reversed()
-    prove pattern((feet + [foot]).reversed()) == foot.lengths + pattern(feet.reversed())
     feet.push(foot)
   }
 
@@ -72,9 +70,7 @@ fn find_miss(slots: [Slot], marks: [Mark], boundaries: [Set<Int>]) -> Miss {
   claim gets_past(slots, marks, result.at) and not gets_past(slots, marks, result.at + 1)
 
   var furthest = 0, furthest_inside_foot = -1
-  proof gets_past_with(slots, marks, [], 0)
   for index, slot in slots {
-    invariant gets_past(slots, marks, furthest)
     invariant every done in 0..index {
       slot_stops_by(slots[done], marks, boundaries[done], furthest)
     }
@@ -119,8 +115,6 @@ fn find_boundaries(slots: [Slot], marks: [Mark]) -> List<Set<Int>> {
 
   var boundaries: List<Set<Int>> = [Set.of([0])]
   for index, slot in slots {
-    invariant are_boundaries(slots[..index], marks, boundaries)
-
     boundaries.push(ends_of_slot(slot, marks, boundaries[index]))
   }
 

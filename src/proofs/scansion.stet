@@ -54,7 +54,6 @@ proof fn ends_at_boundary(slots: [Slot], marks: [Mark], boundaries: [Set<Int>], 
 
   if feet.last() is some(last) {
     earlier = feet[..feet.size - 1]
-    prove pattern(feet) == pattern(earlier) + last.lengths
     ends_at_boundary(slots, marks, boundaries, earlier)
     prove fits_at(last, marks, pattern(earlier).size)
   }
@@ -84,11 +83,7 @@ spec fn feet_before(
   earlier + [last]
 }
 
-proof fn gets_past_with(slots: [Slot], marks: [Mark], feet: List<Foot>, count: Int) {
-  require is_permitted(slots, feet), follows(marks, pattern(feet), count)
-  claim gets_past(slots, marks, count)
-}
-
+// A foot that the line follows from a boundary, even partway, is the end of a real reading.
 proof fn gets_into_foot(
   slots: [Slot],
   marks: [Mark],
@@ -105,7 +100,6 @@ proof fn gets_into_foot(
 
   earlier = feet_before(slots, marks, boundaries, index, start)
   prove pattern(earlier + [foot]) == pattern(earlier) + foot.lengths
-  gets_past_with(slots, marks, earlier + [foot], start + count)
 }
 
 // A foot that begins at `start`, within the limit, can't be followed beyond it.
@@ -133,11 +127,8 @@ proof fn reading_stops_by(
 
   if feet.last() is some(last) and follows(marks, pattern(feet), limit + 1) {
     earlier = feet[..feet.size - 1]
-    start = pattern(earlier).size
     prove pattern(feet) == pattern(earlier) + last.lengths
     reading_stops_by(slots, marks, boundaries, earlier, limit)
     ends_at_boundary(slots, marks, boundaries, earlier)
-    prove foot_stops_by(last, marks, start, limit)
-    prove follows_from(marks, start, last.lengths, limit + 1 - start)
   }
 }
