@@ -18,3 +18,17 @@ SPEC.md leaves these open. Each has the answer that the program gives today.
 5. A meter is named for my poem only if every line fits it.
 6. When several meters fit, I see them all.
 7. A typing mistake that breaks the notation is refused with its line number, and never skipped.
+
+## Other rules
+- Meters are shown in the table's order, and a line's fits come before its failures.
+- Among several divisions in one meter, the choice is made from the end of the line backward: an extra is left out if it can be, and otherwise the first foot listed wins.
+- A line that ends too soon fails at the syllable after its last.
+- A poem with no lines, a table with no meters, and a meter with only optional parts are refused.
+- The first mistake in a file is reported, and no results are printed.
+- Two feet or two meters can't have the same name. Case, and how an accent was typed, don't make names differ.
+- A name ends at its line's first colon. A foot's name can't be just marks, or have `/`, `|` or parentheses in it.
+- A table's feet can't have flexible syllables. Write both feet, as in `=-== | --==`.
+- Spaces between a foot's marks are ignored, so `=- ==` in a table is one foot.
+- A syllable's text can't have a mark in it, so an izafat is written `di- le~` and not `dil-e~`.
+- A word of a poem that has only marks and `x`, with at least one `x`, is refused. Handbooks use `x` for a flexible syllable, and it would otherwise be taken as text.
+- Invisible direction marks are ignored. Control characters other than tabs and LF or CR LF line endings are refused.
