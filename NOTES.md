@@ -24,7 +24,7 @@ SPEC.md leaves these open. Each has the answer that the program gives today.
 - Among several divisions in one meter, the choice is made from the end of the line backward: an extra is left out if it can be, and otherwise the first foot listed wins.
 - A line that ends too soon fails at the syllable after its last.
 - A poem with no lines, a table with no meters, and a meter with only optional parts are refused.
-- The first mistake in a file is reported, and no results are printed.
+- The first mistake in a file is reported, and no results are printed. Within its line, a byte that isn't UTF-8 or a control character counts as coming first.
 - Two feet or two meters can't have the same name. Case, and how an accent was typed, don't make names differ.
 - A name ends at its line's first colon. A foot's name can't be just marks, or have `/`, `|` or parentheses in it.
 - A table's feet can't have flexible syllables. Write both feet, as in `=-== | --==`.

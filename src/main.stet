@@ -26,22 +26,21 @@ table Exit    | code: u8 {
 type BadInput { message: Text }
 
 // Reads standard input if there's no file.
-fn load<T: Owned>(file: cli.File?, parse: fn(Str) -> T fails Mistake) -> T {
+fn load<T: Owned>(file: cli.File?, parse: fn([u8]) -> T fails Mistake) -> T {
   name = file?.text() else "standard input"
   bytes = io.reader_or_stdin(file?.path()).read_all() catch e {
     fail BadInput { message: "{e.unquoted()}" }
   }
 
-  text = bytes.utf8() else fail BadInput { message: "{name}: the text isn't UTF-8" }
-  parse(text) catch mistake {
+  parse(bytes) catch mistake {
     place = if mistake.line_number is some(number) { "{name}:{number}" } else { "{name}" }
     fail BadInput { message: "{place}: {mistake.message}" }
   }
 }
 
 fn run(options: Options) -> Exit {
-  all = load(options.table_file, text => meters.parse(text))
-  verses = load(options.poem_file, text => poem.parse(text))
+  all = load(options.table_file, bytes => meters.parse(bytes))
+  verses = load(options.poem_file, bytes => poem.parse(bytes))
   shared = survey.shared_meters(all, verses)
   likeliest = survey.likeliest_meters(all, verses)
   io.with_stdout(add => {

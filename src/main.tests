@@ -73,9 +73,51 @@ test "bad input exits with 2, names its place, and prints no results" with scena
     expect run_command("table", input: "==-\ndil")
       == refusal(`standard input:2: "dil" has to end with a mark: =, - or ~`)
     expect run_command("table", input: "") == refusal("standard input: the poem has no lines")
-    expect run_command("table utf16") == refusal("utf16: the text isn't UTF-8")
+    expect run_command("table utf16") == refusal("utf16:1: the text isn't UTF-8")
     expect run_command("table absent") == refusal("absent: no such file or folder")
     expect run_command("").exit_code == 2
+  })
+}
+
+test "a later control character doesn't hide an earlier mistake" with scenarios {
+  with_tool(() => {
+    write_file("typos", "meter A: =\nmeter B: falun\nmeter C: \u{7}=")
+    expect run_command("typos", input: "=")
+      == refusal(`typos:2: no foot named "falun" is defined above`)
+  })
+}
+
+type LineKind = valid | blank | comment | bad_notation | control_character | not_utf8
+
+fn line_of(kind: LineKind, valid: Str) -> List<u8> {
+  match kind {
+    :valid => concat([valid, "\n"])
+    :blank => concat([" \r\n"])
+    :comment => concat(["# note\n"])
+    :bad_notation => concat([valid, " falun\n"])
+    :control_character => concat([valid, "\u{7}\n"])
+    :not_utf8 => concat([valid, [u8(0x96)], "\n"])
+  }
+}
+
+test "the first mistake in a file is refused with its line number" (
+  is_table: Bool,
+  kinds: List<LineKind>,
+) with scenarios {
+  var contents = List<u8>()
+  for index, kind in kinds + [LineKind.bad_notation] {
+    contents.append(line_of(kind, if is_table { "meter M{index}: ==-" } else { "==-" }))
+  }
+
+  good_lines =
+    kinds.find_where(kind => kind is :bad_notation | :control_character | :not_utf8) else kinds.size
+  name = if is_table { "table" } else { "poem" }
+  with_tool(() => {
+    write_file("poem", "==-")
+    write_file(name, contents)
+    result = run_command("table poem")
+    expect result.exit_code == 2 and result.stdout == ""
+    expect result.stderr.starts_with("taqti: {name}:{good_lines + 1}: ")
   })
 }
 

@@ -15,9 +15,9 @@ type Definition { keyword: Keyword, name: Str, body: Str }
 // The keys are from `unicode.name_key`.
 type NamedFeet = Map<Text, Foot>
 
-pub fn parse(text: Str) -> List<Meter> {
+pub fn parse(contents: [u8]) -> List<Meter> {
   var feet = Map<Text, Foot>(), meters = List<Meter>(), defined = Set<(Keyword, Text)>()
-  for line in source.content_lines(text) {
+  source.each_content_line(contents, line => {
     definition = parse_definition(line)
     key = unicode.name_key(definition.name)
     if not defined.add((definition.keyword, key)) {
@@ -28,7 +28,7 @@ pub fn parse(text: Str) -> List<Meter> {
       :foot => feet[key] = parse_named_foot(definition, line)
       :meter => meters.push(parse_meter(definition, feet, line))
     }
-  }
+  })
 
   if meters.is_empty() {
     fail Mistake { line_number: none, message: "the table has no meters" }

@@ -12,8 +12,9 @@ pub data Verse { line_number: Int, syllables: List<Syllable> }
 
 pub fn Verse.marks(self) -> List<Mark> { @syllables.map(syllable => syllable.mark) }
 
-pub fn parse(text: Str) -> List<Verse> {
-  verses = source.content_lines(text).map(line => parse_verse(line))
+pub fn parse(contents: [u8]) -> List<Verse> {
+  var verses = List<Verse>()
+  source.each_content_line(contents, line => verses.push(parse_verse(line)))
   if verses.is_empty() {
     fail Mistake { line_number: none, message: "the poem has no lines" }
   }

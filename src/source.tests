@@ -1,0 +1,34 @@
+fn content_lines(contents: [u8]) -> List<Line> {
+  var lines = List<Line>()
+  each_content_line(contents, line => lines.push(line))
+  lines
+}
+
+test "comments and blank lines are skipped, but counted" {
+  expect content_lines("\u{feff}# title\r\n\r\n  a\tb \r\n \u{200f}# note\nc")
+    == [Line { number: 3, text: "a\tb" }, Line { number: 5, text: "c" }]
+}
+
+test "direction marks are dropped, and the non-joiner that Urdu spelling uses is kept" {
+  expect content_lines("\u{202b}a\u{200c}b=\u{200f}\u{202c}")
+    == [Line { number: 1, text: "a\u{200c}b=" }]
+}
+
+test "a line break of another kind can't join two lines" {
+  expect content_lines("a\n# note\rb") fails Mistake {
+    line_number: 2,
+    message: "there's a control character, U+000D",
+  }
+
+  expect content_lines("a\u{2028}b") fails Mistake {
+    line_number: 1,
+    message: "there's a control character, U+2028",
+  }
+}
+
+test "a byte that isn't UTF-8 is refused with its line number, even in a comment" {
+  expect content_lines(concat(["a\r\n\n", each("", "# "), [u8(0xe2), 0x80], "\nb"])) fails Mistake {
+    line_number: 3,
+    message: "the text isn't UTF-8",
+  }
+}
