@@ -9,6 +9,8 @@ SPEC.md leaves these open. Each has the answer that the program gives today.
 - **Which meter does a line fail in, when the table has many?** The meters that fit the most lines of the poem. If no line fits any meter, the ones that this line follows furthest.
 - **Must all lines use the same substitutions?** No. Each line chooses its own, as in a ghazal.
 - **Does the last syllable of a line count as long, however it's marked?** No. The editor marks it flexible, or the table permits both endings.
+- **Is a word processor's dash a short mark?** No, it's refused. A long dash may stand for `--`, or for a handbook's long syllable.
+- **Is the `u` in `u=` a handbook's short mark?** No. It's a real syllable too, so `u=` is one long syllable, as is any other letter but `x` with a mark.
 
 ## Rules that must always hold
 1. Only a syllable that I marked flexible may change its length.
@@ -30,5 +32,7 @@ SPEC.md leaves these open. Each has the answer that the program gives today.
 - A table's feet can't have flexible syllables. Write both feet, as in `=-== | --==`.
 - Spaces between a foot's marks are ignored, so `=- ==` in a table is one foot.
 - A syllable's text can't have a mark in it, so an izafat is written `di- le~` and not `dil-e~`.
+- A word of a poem can't have a dash or a sign from outside ASCII, such as `–`, `−`, `˜`, `⏑` or `×`, since it could be meant as a mark.
+- A syllable's text needs a letter, a digit, a vowel sign or an apostrophe, so `_=` and `.=` are refused. A tatweel doesn't count as a letter.
 - A word of a poem that has only marks and `x`, with at least one `x`, is refused. Handbooks use `x` for a flexible syllable, and it would otherwise be taken as text.
 - Invisible direction marks are ignored. Control characters other than tabs and LF or CR LF line endings are refused.

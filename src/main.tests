@@ -79,6 +79,18 @@ test "bad input exits with 2, names its place, and prints no results" with scena
   })
 }
 
+test "an en dash can't make a line fit with a syllable lost" with scenarios {
+  with_tool(() => {
+    write_file("table", example_table)
+    expect run_command("table", input: "=-== -=-= –= =") == refusal(
+      `standard input:1: "–=" has U+2013, which isn't a mark or a letter: write =, - or ~`
+    )
+
+    expect run_command("table", input: "=-== -=-= -= =").stdout
+      .contains("Line 1 fails Khafīf musaddas makhbūn at syllable 10:")
+  })
+}
+
 test "a later control character doesn't hide an earlier mistake" with scenarios {
   with_tool(() => {
     write_file("typos", "meter A: =\nmeter B: falun\nmeter C: \u{7}=")

@@ -36,6 +36,12 @@ fn parse_word(word: Str, line: Line) -> List<Syllable> {
     fail line.mistake("\"{word}\" has an x for a mark: write ~ for a flexible syllable")
   }
 
+  if word.chars.first_where(char => could_pass_for_mark(char)) is some(char) {
+    fail line.mistake(
+      "\"{word}\" has {source.code_point(char)}, which isn't a mark or a letter: write =, - or ~"
+    )
+  }
+
   (text, symbols) = unicode.split_suffix_where(word, char => is_mark(char))
   marks = symbols.chars.filter_map(symbol => Mark.of_symbol(symbol))
   if marks.is_empty() {
@@ -46,7 +52,31 @@ fn parse_word(word: Str, line: Line) -> List<Syllable> {
     fail line.mistake("\"{word}\" has more than one mark: put a space between syllables")
   }
 
+  if not text.is_empty() and not text.chars.any(char => can_spell(char)) {
+    fail line.mistake("\"{word}\" has no letter before its mark: a mark is =, - or ~")
+  }
+
   marks.map(mark => Syllable { text, mark })
 }
 
 fn is_mark(char: Char) -> Bool { Mark.of_symbol(char) is not none }
+
+// Word processors and handbooks have many dashes and signs for the marks. If one were taken for
+// text, the line would lose a syllable. It isn't taken for a mark either, since a long dash may
+// stand for one long syllable or for two short ones.
+fn could_pass_for_mark(char: Char) -> Bool {
+  if Int(char) < 0x80 { return false }
+  unicode.category(char) is :dash_punctuation | :math_symbol | :modifier_symbol | :other_symbol
+    or char is '\u{ad}' | '\u{2c9}' | '\u{2043}' | '\u{2053}'  // Unicode files these elsewhere.
+}
+
+// Whether a character can be a syllable's text by itself. An izafat may be just a vowel sign, and
+// an ain just an apostrophe. Modifier letters are left out, since the tatweel looks like a dash.
+fn can_spell(char: Char) -> Bool {
+  if char is '\'' | '`' | '‘' | '’' | 'ʻ' | 'ʼ' | 'ʾ' | 'ʿ' { return true }
+  match unicode.category(char) {
+    :uppercase_letter | :lowercase_letter | :titlecase_letter | :decimal_number => true
+    :other_letter | :nonspacing_mark | :spacing_mark => not unicode.is_default_ignorable(char)
+    else => false
+  }
+}

@@ -26,6 +26,30 @@ test "a handbook's x isn't taken for a syllable's text" {
   expect mistake_in(word) == "1: \"{word}\" has an x for a mark: write ~ for a flexible syllable"
 }
 
+test "a dash or a sign that could pass for a mark is refused, wherever it is in a word" {
+  // These are dashes, then other forms of = and ~, and then the signs that handbooks use.
+  signs = "‐‑‒–—―−⁃﹣－─˗\u{ad}" + "＝═꞊～∼˜⁓≈" + "⏑⏒⏓˘¯ˉ×"
+  for sign in signs.chars {
+    for word in ["{sign}", "{sign}=", "={sign}=", "dil{sign}=", "di{sign}le~", "دل{sign}-"] {
+      expect mistake_in("=\n= {word} =")
+        == "2: \"{word}\" has {source.code_point(sign)}, which isn't a mark or a letter: "
+          + "write =, - or ~"
+    }
+  }
+}
+
+test "punctuation or an invisible character isn't taken for a syllable's text" {
+  // After the ASCII ones come the tatweel and Urdu's full stop, which both look like dashes.
+  text = each("_", ".", "+", "^", "/", "|", "__", "\u{640}", "\u{6d4}", "\u{200b}", "\u{fe0f}")
+  expect mistake_in("= {text}= =")
+    == "1: \"{text}=\" has no letter before its mark: a mark is =, - or ~"
+}
+
+test "a syllable's text can be in any script, with punctuation beside it" {
+  text = each("ʿish", "ʿ", "'", "’", "\u{650}", "کـ", "ہے۔", "दिल", "“kyā?”", "[a]", ";xaa", "5")
+  expect parse("{text}~")[0].syllables == [Syllable { text, mark: :flexible }]
+}
+
 test "an empty poem is refused, since every meter would fit it" {
   expect mistake_in(each("", "# title\n\n")) == "0: the poem has no lines"
 }
@@ -49,4 +73,30 @@ test "every mark that's written is read back, in order" (lines: WrittenPoem) {
     .join("\n")
 
   expect parse(text).map(verse => verse.marks()) == lines.map(line => line.map(((_, mark)) => mark))
+}
+
+type Key = mark(Mark) | space | letter | other(Char)
+
+test "whatever is typed, a line that's accepted has lost nothing" (words: List<List<Key>>) {
+  for keys in words {
+    typed = keys
+      .map(key => match key {
+        :mark(mark) => "{mark.symbol}"
+        :space => " "
+        :letter => "a"
+        :other(char) => if char.is_unsafe_to_print() or char == '\u{feff}' { "" } else { "{char}" }
+      })
+      .join("")
+
+    line = "= {typed}="
+    verses = parse(line) catch mistake {
+      expect mistake.line_number == 1
+      continue
+    }
+
+    syllables = verses[0].syllables
+    expect syllables.size == line.count("=") + line.count("-") + line.count("~")
+    expect syllables.map(syllable => "{syllable.text}{syllable.mark.symbol}").join("")
+      == unicode.words(line).join("")
+  }
 }

@@ -8,6 +8,9 @@ pub data Mistake { line_number: Int?, message: Text }
 
 pub fn Line.mistake(self, message: Str) -> Mistake { Mistake { line_number: @number, message } }
 
+// Names a character that a message can't show, or that looks like another.
+pub fn code_point(char: Char) -> Text { "U+{Int(char).hex(4).upper_ascii()}" }
+
 // Passes on the lines that aren't blank or comments, trimmed and without direction marks. Each is
 // handled before the next is looked at, so that the first mistake in the file is the one reported.
 pub fn each_content_line(contents: [u8], handle: fn(Line) fails Mistake) {
@@ -24,8 +27,7 @@ fn visible_text(bytes: [u8], line_number: Int) -> Text {
   for char in raw.chars {
     if is_direction_mark(char) { continue }
     if char != '\t' and char.is_unsafe_to_print() {
-      code = Int(char).hex(4).upper_ascii()
-      fail Mistake { line_number, message: "there's a control character, U+{code}" }
+      fail Mistake { line_number, message: "there's a control character, {code_point(char)}" }
     }
 
     text.push_char(char)
