@@ -11,8 +11,23 @@ spec fn verse_fits(meter: Meter, verse: Verse) -> Bool {
   reading.fits(meter.slots, verse.syllables.map(syllable => syllable.mark))
 }
 
+spec fn poem_fits(meter: Meter, verses: [Verse]) -> Bool {
+  every verse in verses { verse_fits(meter, verse) }
+}
+
+spec fn lines_fitting(meter: Meter, verses: [Verse]) -> Int {
+  verses.count(verse => verse_fits(meter, verse))
+}
+
+// The meter fits some line, and no other in the table fits more.
+spec fn is_likeliest(meter: Meter, meters: [Meter], verses: [Verse]) -> Bool {
+  lines_fitting(meter, verses) > 0
+    and every other in meters { lines_fitting(other, verses) <= lines_fitting(meter, verses) }
+}
+
 // Returns the meters that every line fits, in the table's order.
 pub fn shared_meters(meters: [Meter], verses: [Verse]) -> List<Meter> {
+  claim result == meters.filter(meter => poem_fits(meter, verses))
   claim every meter in result {
     meters.has(meter) and every verse in verses { verse_fits(meter, verse) }
   }
@@ -27,9 +42,17 @@ pub fn shared_meters(meters: [Meter], verses: [Verse]) -> List<Meter> {
 // Returns the meters that fit the most lines, or none if nothing fits. The poem was probably meant
 // to be in one of these.
 pub fn likeliest_meters(meters: [Meter], verses: [Verse]) -> List<Meter> {
+  claim result == meters.filter(meter => is_likeliest(meter, meters, verses))
+  claim result.is_empty() == every meter in meters { lines_fitting(meter, verses) == 0 }
+
   var likeliest = List<Meter>(), most = 1
-  for meter in meters {
+  for index, meter in meters {
+    invariant most >= 1 and every done in meters[..index] { lines_fitting(done, verses) <= most }
+    invariant likeliest == meters[..index].filter(done => lines_fitting(done, verses) == most)
+    invariant most == 1 or not likeliest.is_empty()
+
     count = verses.count(verse => is_fit(meter, verse))
+    prove count == lines_fitting(meter, verses)
     if count > most { likeliest.clear() }
     if count >= most { likeliest.push(meter) }
     most = max(most, count)
