@@ -1,14 +1,18 @@
 // Fits a whole poem to a whole table.
 import ./poem { Verse }
-import ./prosody { Meter }
-import ./reading
+import ./prosody { Mark, Meter }
+import ./reading { gets_past, is_division }
 import ./scansion { Scansion }
+
+part proofs/survey
 
 // How one line fares in one meter.
 pub data Finding { meter_name: Text, scansion: Scansion }
 
+spec fn marks_of(verse: Verse) -> [Mark] { verse.syllables.map(syllable => syllable.mark) }
+
 spec fn verse_fits(meter: Meter, verse: Verse) -> Bool {
-  reading.fits(meter.slots, verse.syllables.map(syllable => syllable.mark))
+  reading.fits(meter.slots, marks_of(verse))
 }
 
 spec fn poem_fits(meter: Meter, verses: [Verse]) -> Bool {
@@ -23,6 +27,48 @@ spec fn lines_fitting(meter: Meter, verses: [Verse]) -> Int {
 spec fn is_likeliest(meter: Meter, meters: [Meter], verses: [Verse]) -> Bool {
   lines_fitting(meter, verses) > 0
     and every other in meters { lines_fitting(other, verses) <= lines_fitting(meter, verses) }
+}
+
+// The line fails in this meter, and gets no further in any other that it fails.
+spec fn is_furthest_miss(meter: Meter, meters: [Meter], verse: Verse) -> Bool {
+  not verse_fits(meter, verse)
+    and every other in meters { verse_fits(other, verse) or gets_as_far(meter, other, verse) }
+}
+
+spec fn gets_as_far(meter: Meter, other: Meter, verse: Verse) -> Bool {
+  every count in 0..=verse.syllables.size {
+    if gets_past(other.slots, marks_of(verse), count) {
+      gets_past(meter.slots, marks_of(verse), count)
+    }
+  }
+}
+
+// The finding has this meter's name, and a true division or place of failure for this line.
+spec fn describes(finding: Finding, meter: Meter, verse: Verse) -> Bool {
+  finding.meter_name == meter.name and match finding.scansion {
+    :fits(feet) => verse_fits(meter, verse) and is_division(meter.slots, marks_of(verse), feet)
+    :misses(miss) => not verse_fits(meter, verse)
+      and gets_past(meter.slots, marks_of(verse), miss.at)
+      and not gets_past(meter.slots, marks_of(verse), miss.at + 1)
+  }
+}
+
+// There's one finding for each of these meters, in their order.
+spec fn describe_each(found: [Finding], meters: [Meter], verse: Verse) -> Bool {
+  found.size == meters.size
+    and every index, finding in found { describes(finding, meters[index], verse) }
+}
+
+spec fn fits_to_show(meters: [Meter], verse: Verse) -> [Meter] {
+  meters.filter(meter => verse_fits(meter, verse))
+}
+
+spec fn misses_to_show(meters: [Meter], likeliest: [Meter], verse: Verse) -> [Meter] {
+  if likeliest.is_empty() {
+    meters.filter(meter => is_furthest_miss(meter, meters, verse))
+  } else {
+    likeliest.filter(meter => not verse_fits(meter, verse))
+  }
 }
 
 // Returns the meters that every line fits, in the table's order.
@@ -64,19 +110,58 @@ pub fn likeliest_meters(meters: [Meter], verses: [Verse]) -> List<Meter> {
 // Returns every fit of a line, and then its misses in the likeliest meters. If there are no such
 // meters, the misses are those that get furthest.
 pub fn findings(meters: [Meter], likeliest: [Meter], verse: Verse) -> List<Finding> {
+  claim describe_each(
+    result,
+    fits_to_show(meters, verse) + misses_to_show(meters, likeliest, verse),
+    verse,
+  )
+
   everywhere = scan_all(meters, verse)
+  proof filter_in_step(
+    everywhere,
+    meters,
+    verse,
+    finding => finding.scansion is :fits(_),
+    meter => verse_fits(meter, verse),
+  )
   fits = everywhere.filter(finding => finding.scansion is :fits(_))
+  prove describe_each(fits, fits_to_show(meters, verse), verse)
   misses = if likeliest.is_empty() {
     furthest = everywhere.filter_map(finding => finding.fails_at()).max()
+    prove every index, finding in everywhere {
+      (finding.fails_at() is some(at) and at == furthest)
+        == is_furthest_miss(meters[index], meters, verse)
+    } by {
+      latest_miss_is_furthest(everywhere, meters, verse, furthest, index)
+    }
+
+    proof filter_in_step(
+      everywhere,
+      meters,
+      verse,
+      finding => finding.fails_at() is some(at) and at == furthest,
+      meter => is_furthest_miss(meter, meters, verse),
+    )
     everywhere.filter(finding => finding.fails_at() is some(at) and at == furthest)
   } else {
-    scan_all(likeliest, verse).filter(finding => finding.scansion is :misses(_))
+    in_likeliest = scan_all(likeliest, verse)
+    proof filter_in_step(
+      in_likeliest,
+      likeliest,
+      verse,
+      finding => finding.scansion is :misses(_),
+      meter => not verse_fits(meter, verse),
+    )
+    in_likeliest.filter(finding => finding.scansion is :misses(_))
   }
 
+  prove describe_each(misses, misses_to_show(meters, likeliest, verse), verse)
   fits + misses
 }
 
 fn scan_all(meters: [Meter], verse: Verse) -> List<Finding> {
+  claim describe_each(result, meters, verse)
+
   marks = verse.marks()
   meters.map(meter => Finding {
     meter_name: meter.name,
