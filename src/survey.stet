@@ -4,7 +4,7 @@ import ./prosody { Mark, Meter }
 import ./reading { gets_past, is_division }
 import ./scansion { Scansion }
 
-part proofs/survey
+part proofs/promises, proofs/survey
 
 // How one line fares in one meter.
 pub data Finding { meter_name: Text, scansion: Scansion }

@@ -53,3 +53,41 @@ proof fn latest_miss_is_furthest(
     }
   }
 }
+
+proof fn fits_every_line(meter: Meter, verses: [Verse]) {
+  claim lines_fitting(meter, verses) <= verses.size
+  claim (lines_fitting(meter, verses) == verses.size) == poem_fits(meter, verses)
+}
+
+proof fn fits_no_line(meter: Meter, verses: [Verse]) {
+  claim if lines_fitting(meter, verses) == 0 {
+    every verse in verses { not verse_fits(meter, verse) }
+  }
+}
+
+proof fn is_found(meters: [Meter], likeliest: [Meter], verse: Verse, meter: Meter) {
+  require fits_to_show(meters, verse).has(meter)
+    or misses_to_show(meters, likeliest, verse).has(meter)
+  claim any finding in findings(meters, likeliest, verse) { describes(finding, meter, verse) }
+
+  shown = fits_to_show(meters, verse) + misses_to_show(meters, likeliest, verse)
+  if shown.find(meter) is some(index) {
+    prove describes(findings(meters, likeliest, verse)[index], meter, verse)
+  }
+}
+
+// Among meters that a line fails, there's always one that it follows furthest.
+spec fn furthest_miss(meters: [Meter], verse: Verse) -> Meter {
+  require not meters.is_empty(), every meter in meters { not verse_fits(meter, verse) }
+  claim meters.has(result) and every other in meters { gets_as_far(result, other, verse) }
+
+  last = meters[meters.size - 1]
+  if meters.size == 1 { return last }
+  earlier = furthest_miss(meters[..meters.size - 1], verse)
+  proof one_gets_as_far(earlier, last, verse)
+  if gets_as_far(earlier, last, verse) { earlier } else { last }
+}
+
+proof fn one_gets_as_far(meter: Meter, other: Meter, verse: Verse) {
+  claim gets_as_far(meter, other, verse) or gets_as_far(other, meter, verse)
+}
