@@ -3,7 +3,8 @@ import cli
 import io
 import system
 import ./meters
-import ./poem
+import ./poem { Verse }
+import ./prosody { Meter }
 import ./report
 import ./source { Mistake }
 import ./survey
@@ -39,20 +40,41 @@ fn load<T: Owned>(file: cli.File?, parse: fn([u8]) -> T fails Mistake) -> T {
 }
 
 fn run(options: Options) -> Exit {
+  // Nothing is printed until both files have been read, and then it's about the whole of each.
+  claim never uses Stdout except [print_report]
+  claim print_report.calls.size <= 1
+  claim before print_report(all, shared, likeliest, verses) {
+    meters.parse returned all
+      and poem.parse returned verses
+      and shared == survey.shared_meters(all, verses)
+      and likeliest == survey.likeliest_meters(all, verses)
+  }
+
+  claim if succeeds {
+    any print_report(all, _, _, verses) returned _ {
+      result is :meter_found | :no_meter
+        and (result == :meter_found) == any meter in all { survey.poem_fits(meter, verses) }
+    }
+  }
+
   all = load(options.table_file, bytes => meters.parse(bytes))
   verses = load(options.poem_file, bytes => poem.parse(bytes))
   shared = survey.shared_meters(all, verses)
-  likeliest = survey.likeliest_meters(all, verses)
+  print_report(all, shared, survey.likeliest_meters(all, verses), verses)
+  if shared.is_empty() { :no_meter } else { :meter_found }
+}
+
+fn print_report(all: [Meter], shared: [Meter], likeliest: [Meter], verses: [Verse]) {
+  claim if succeeds {
+    io.printed()
+      == report.heading(shared).bytes
+        + verses.flat_map(verse => report.section(all, likeliest, verse).bytes)
+  }
+
   io.with_stdout(add => {
     add(report.heading(shared))
-    for verse in verses {
-      for finding in survey.findings(all, likeliest, verse) {
-        add("\n{report.paragraph(verse, finding)}")
-      }
-    }
+    for verse in verses { add(report.section(all, likeliest, verse)) }
   })
-
-  if shared.is_empty() { :no_meter } else { :meter_found }
 }
 
 fn report_error(exit: Exit, message: Str) -> u8 {

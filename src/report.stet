@@ -11,7 +11,20 @@ pub fn heading(shared: [Meter]) -> Text {
   "Every line fits {shared.size.with_noun("meter", "meters")}:\n{names}"
 }
 
-pub fn paragraph(verse: Verse, finding: Finding) -> Text {
+// Writes a paragraph for each of a line's findings.
+pub fn section(meters: [Meter], likeliest: [Meter], verse: Verse) -> Text {
+  claim result.bytes == survey.findings(meters, likeliest, verse)
+    .flat_map(finding => "\n{paragraph(verse, finding)}".bytes)
+
+  var text = ""
+  for finding in survey.findings(meters, likeliest, verse) {
+    text.add("\n{paragraph(verse, finding)}")
+  }
+
+  text
+}
+
+fn paragraph(verse: Verse, finding: Finding) -> Text {
   line = "Line {verse.line_number}"
   match finding.scansion {
     :fits(feet) => "{line} fits {finding.meter_name}:\n{division(verse.syllables, feet)}"

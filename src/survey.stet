@@ -15,7 +15,7 @@ spec fn verse_fits(meter: Meter, verse: Verse) -> Bool {
   reading.fits(meter.slots, marks_of(verse))
 }
 
-spec fn poem_fits(meter: Meter, verses: [Verse]) -> Bool {
+pub spec fn poem_fits(meter: Meter, verses: [Verse]) -> Bool {
   every verse in verses { verse_fits(meter, verse) }
 }
 
