@@ -1,6 +1,8 @@
 // These tests run the real main on a simulated machine.
 import tasks
 import server/scenarios { CommandResult, run_command, start_command, write_file }
+import ./drawn
+import ./printout
 
 const example_table: [u8] = embed "../examples/meters.txt"
 const example_poem: [u8] = embed "../examples/ghalib.txt"
@@ -57,6 +59,17 @@ test "a poem with a line that fails has no meter, and exits with 1" with scenari
 
   with_tool(() => {
     expect run_command("table", input: "==-\n\n===\n") == CommandResult { exit_code: 1, stdout }
+  })
+}
+
+test "what's printed reads back as the model says" (input: drawn.Input) with scenarios {
+  (all, lines) = (input.meters(), input.lines())
+  with_tool(() => {
+    write_file("table", input.table_file())
+    result = run_command("table", input: input.poem_file())
+    expect result.stderr == ""
+    expect printout.read_back(result.stdout) == printout.expected(all, lines)
+    expect result.exit_code == if printout.shared_meters(all, lines).is_empty() { 1 } else { 0 }
   })
 }
 

@@ -1,0 +1,125 @@
+// Draws a table and a poem as an editor would type them, along with what they mean. The lines are
+// made from the table's own meters, since random ones would seldom fit.
+import ./model
+import ./prosody { Foot, Length, Mark, Meter, Slot }
+
+type Lengths = List<Length> where 1 <= it.size <= 3
+data DrawnFoot { lengths: Lengths, is_named: Bool }
+type Choices = List<DrawnFoot> where 1 <= it.size <= 2
+data DrawnSlot { choices: Choices, is_extra: Bool }
+type Slots = List<DrawnSlot> where 1 <= it.size <= 4
+type Meters = List<Slots> where 1 <= it.size <= 4
+
+table Spelling | text: Str {
+  bare         | ""
+  roman        | "dil"
+  accented     | "na\u{304}"
+  urdu         | "دا\u{200c}ں"
+  wide         | "心"
+  bracketed    | "[kyā]"
+  slashed      | "/se"
+}
+
+data Style { spelling: Spelling, is_flexible: Bool }
+type Styles = List<Style> where 1 <= it.size <= 5
+type Slip = correct | flip(u8) | drop(u8) | insert(u8, Mark)
+data DrawnLine { meter: u8, form: u8, slip: Slip, styles: Styles, follows_comment: Bool }
+type Lines = List<DrawnLine> where 1 <= it.size <= 4
+
+pub type Input { table_rows: Meters, poem_lines: Lines }
+
+// `marks` has the last character of each word.
+pub data Line { number: Int, words: List<Text>, marks: Text }
+
+pub fn Input.meters(self) -> List<Meter> {
+  var meters = List<Meter>()
+  for index, row in @table_rows {
+    is_all_extras = row.all(slot => slot.is_extra)
+    slots = row.map(slot => slot_of(slot.choices, slot.is_extra and not is_all_extras))
+    meters.push(Meter { name: "Bahr {index}", slots })
+  }
+
+  meters
+}
+
+fn slot_of(choices: [DrawnFoot], is_extra: Bool) -> Slot {
+  feet = choices.map(foot => Foot {
+    name: if foot.is_named { foot.lengths.map(length => length.name).join(" ") } else { "" },
+    lengths: foot.lengths,
+    is_extra,
+  })
+
+  Slot { feet: if is_extra { [Foot { lengths: [] }] + feet } else { feet } }
+}
+
+// Each named foot is defined just above the first meter that uses it.
+pub fn Input.table_file(self) -> Text {
+  var file = "", defined = Set<Text>()
+  for meter in @meters() {
+    for foot in meter.slots.flat_map(slot => slot.feet) {
+      if not foot.name.is_empty() and defined.add(foot.name) {
+        file.add("foot {foot.name}: {model.foot_text(foot)}\n")
+      }
+    }
+
+    file.add("meter {meter.name}: {meter.slots.map(slot => slot_text(slot)).join(" / ")}\n")
+  }
+
+  file
+}
+
+fn slot_text(slot: Slot) -> Text {
+  feet = slot.feet.filter(foot => not foot.lengths.is_empty())
+  text = feet
+    .map(foot => if foot.name.is_empty() { model.foot_text(foot) } else { foot.name })
+    .join(" | ")
+  if feet[0].is_extra { "({text})" } else { text }
+}
+
+pub fn Input.lines(self) -> List<Line> {
+  meters = @meters()
+  var lines = List<Line>(), number = 0
+  for line in @poem_lines {
+    forms = model.forms(meters[Int(line.meter) % meters.size].slots)
+    var words = List<Text>(), marks = ""
+    for index, mark in slipped(forms[Int(line.form) % forms.size].join(""), line.slip) {
+      style = line.styles[index % line.styles.size]
+      symbol = if style.is_flexible { '~' } else { mark.symbol }
+
+      // The number tells apart two syllables that are spelled alike.
+      text: Text = if style.spelling == :bare { "" } else { "{style.spelling.text}{index}" }
+      words.push("{text}{symbol}")
+      marks.push_char(symbol)
+    }
+
+    number += if line.follows_comment { 2 } else { 1 }
+    lines.push(Line { number, words, marks })
+  }
+
+  lines
+}
+
+fn slipped(form: Str, slip: Slip) -> List<Mark> {
+  var marks = model.marks_of(form)
+  match slip {
+    :correct => {}
+    :flip(place) => {
+      at = Int(place) % marks.size
+      marks[at] = if marks[at] == :long { :short } else { :long }
+    }
+    :drop(place) => if marks.size > 1 { _ = marks.remove(Int(place) % marks.size) }
+    :insert(place, mark) => marks.insert(Int(place) % (marks.size + 1), mark)
+  }
+
+  marks
+}
+
+pub fn Input.poem_file(self) -> Text {
+  var file = ""
+  for index, line in @lines() {
+    if @poem_lines[index].follows_comment { file.add("# note\n") }
+    file.add("{line.words.join(" ")}\n")
+  }
+
+  file
+}

@@ -1,0 +1,136 @@
+// Reads the printed text back as an editor would, and works out from the model what it should say.
+// Neither calls any of the program's functions.
+import unicode
+import ./drawn { Line }
+import ./model
+import ./prosody { Meter }
+
+pub data Printout { heading: List<Text>, paragraphs: List<Paragraph> }
+pub data Paragraph { title: Text, body: Body }
+
+pub type Body =
+  | divided(List<Column>)
+  | pointed(before: List<Text>, bracketed: Text, after: List<Text>)
+
+pub data Column { words: List<Text>, lengths: Text, name: Text? }
+
+pub fn read_back(stdout: Str) -> Printout {
+  blocks = stdout.split_text("\n\n").map(block => block.lines())
+  Printout {
+    heading: blocks[0].map(line => copy line),
+    paragraphs: blocks[1..].map(lines => Paragraph {
+      title: lines[0],
+      body: if lines.size == 2 { read_pointed(lines[1]) } else { read_divided(lines[1..]) },
+    }),
+  }
+}
+
+// A syllable ends with its mark, so only the one that's pointed at ends with a bracket.
+fn read_pointed(row: Str) -> Body {
+  words = row.replace("[ ]", "[]").words().map(word => copy word)
+  at = words.find_where(word => word.ends_with("]")) else panic("a syllable is pointed at")
+  expect words[at].starts_with("[")
+  :pointed(words[..at], words[at][1..words[at].size - 1], words[at + 1..])
+}
+
+fn read_divided(lines: [Str]) -> Body {
+  rows = lines.map(line => line.split_text("  /  ").list())
+
+  // A foot's lengths and name are directly below its syllables.
+  widths = rows.map(row => row[..row.size - 1].map(cell => unicode.display_width(cell)))
+  expect rows.size <= 3 and widths.all(row => row == widths[0])
+
+  :divided(List.filled_by(rows[0].size, at => Column {
+    words: rows[0][at].words().map(word => copy word),
+    lengths: rows[1][at].trim(),
+    name: if rows.size == 3 { rows[2][at].trim() } else { none },
+  }))
+}
+
+fn fits(meter: Meter, line: Line) -> Bool { model.division(meter.slots, line.marks) is not none }
+
+pub fn shared_meters(meters: [Meter], lines: [Line]) -> List<Meter> {
+  meters.filter(meter => lines.all(line => fits(meter, line)))
+}
+
+pub fn expected(meters: [Meter], lines: [Line]) -> Printout {
+  names = shared_meters(meters, lines).map(meter => "  {meter.name}")
+  title: Text = match names.size {
+    0 => "No meter fits every line."
+    1 => "Every line fits 1 meter:"
+    else => "Every line fits {names.size} meters:"
+  }
+
+  var paragraphs = List<Paragraph>()
+  for line in lines {
+    for meter in meters {
+      if model.division(meter.slots, line.marks) is some(form) {
+        paragraphs.push(expected_fit(meter, line, form))
+      }
+    }
+
+    for meter in meters {
+      if not fits(meter, line)
+          and meters.all(other => rank(other, line, lines) <= rank(meter, line, lines)) {
+        paragraphs.push(expected_miss(meter, line))
+      }
+    }
+  }
+
+  Printout { heading: [title] + names, paragraphs }
+}
+
+// Meters rank by the lines that they fit, and those that fit none by how far this line follows
+// them.
+fn rank(meter: Meter, line: Line, lines: [Line]) -> (Int, Int) {
+  count = lines.count(other => fits(meter, other))
+  (count, if count == 0 { model.furthest(meter.slots, line.marks).0 } else { 0 })
+}
+
+fn expected_fit(meter: Meter, line: Line, form: [Text]) -> Paragraph {
+  feet = List.filled_by(
+    form.size,
+    index => meter.slots[index].feet.first_where(foot => model.foot_text(foot) == form[index])
+      else panic("a form is made of the meter's feet"),
+  )
+  has_names = feet.any(foot => not foot.name.is_empty())
+
+  var columns = List<Column>(), rest = copy line.words
+  for foot in feet.filter(foot => not foot.lengths.is_empty()) {
+    lengths = model.foot_text(foot).chars.map(symbol => "{symbol}").join(" ")
+    name: Text = if foot.name != "" { foot.name } else if foot.is_extra { "extra" } else { lengths }
+    columns.push(Column {
+      words: rest[..foot.lengths.size],
+      lengths: if foot.is_extra { "({lengths})" } else { lengths },
+      name: if has_names { name } else { none },
+    })
+
+    rest.remove_range(0, foot.lengths.size)
+  }
+
+  expect rest.is_empty()
+  Paragraph { title: "Line {line.number} fits {meter.name}:", body: :divided(columns) }
+}
+
+fn expected_miss(meter: Meter, line: Line) -> Paragraph {
+  (at, can_go_on) = model.furthest(meter.slots, line.marks)
+  title = "Line {line.number} fails {meter.name} at syllable {at + 1}"
+  if at == line.words.size {
+    return Paragraph {
+      title: "{title}: the line ends, but the meter goes on.",
+      body: :pointed(line.words, "", []),
+    }
+  }
+
+  reason = match (can_go_on, line.marks[at]) {
+    (false, _) => "the meter has already ended."
+    (true, '=') => "it's long, and only a short one can come here."
+    (true, '-') => "it's short, and only a long one can come here."
+    else => panic("a flexible syllable fails only after the meter's end")
+  }
+
+  Paragraph {
+    title: "{title}: {reason}",
+    body: :pointed(line.words[..at], line.words[at], line.words[at + 1..]),
+  }
+}
