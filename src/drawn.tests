@@ -21,7 +21,7 @@ table Spelling | text: Str {
 }
 
 data Style { spelling: Spelling, is_flexible: Bool }
-type Styles = List<Style> where 1 <= it.size <= 5
+type Styles = List<Style> where 1 <= it.size <= 7
 type Slip = correct | flip(u8) | drop(u8) | insert(u8, Mark)
 data DrawnLine { meter: u8, form: u8, slip: Slip, styles: Styles, follows_comment: Bool }
 type Lines = List<DrawnLine> where 1 <= it.size <= 4
@@ -76,10 +76,27 @@ fn slot_text(slot: Slot) -> Text {
   if feet[0].is_extra { "({text})" } else { text }
 }
 
-pub fn Input.lines(self) -> List<Line> {
-  meters = @meters()
+pub fn Input.lines(self) -> List<Line> { lines_in(@meters(), @poem_lines) }
+
+// Drawn lines are mostly short, so this makes each kind of slip at each syllable of a real meter.
+pub fn every_slip(meter: Meter) -> List<Line> {
+  longest = meter.slots.sum(slot => slot.feet.map(foot => foot.lengths.size).max() else 0)
+  var slips: List<Slip> = [:correct]
+  for at in 0..=u8(longest) { slips += [:flip(at), :drop(at), :insert(at, :flexible)] }
+
+  styles = Spelling.all.map(spelling => Style { spelling, is_flexible: spelling == :urdu })
+  lines_in([meter], List.filled_by(slips.size, index => DrawnLine {
+    meter: 0,
+    form: u8(index),
+    slip: slips[index],
+    styles,
+    follows_comment: false,
+  }))
+}
+
+fn lines_in(meters: [Meter], drawn: [DrawnLine]) -> List<Line> {
   var lines = List<Line>(), number = 0
-  for line in @poem_lines {
+  for line in drawn {
     forms = model.forms(meters[Int(line.meter) % meters.size].slots)
     var words = List<Text>(), marks = ""
     for index, mark in slipped(forms[Int(line.form) % forms.size].join(""), line.slip) {
@@ -114,10 +131,10 @@ fn slipped(form: Str, slip: Slip) -> List<Mark> {
   marks
 }
 
-pub fn Input.poem_file(self) -> Text {
+pub fn poem_file(lines: [Line]) -> Text {
   var file = ""
-  for index, line in @lines() {
-    if @poem_lines[index].follows_comment { file.add("# note\n") }
+  for line in lines {
+    file.add("# note\n".repeat(line.number - 1 - file.count("\n")))
     file.add("{line.words.join(" ")}\n")
   }
 

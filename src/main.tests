@@ -62,15 +62,23 @@ test "a poem with a line that fails has no meter, and exits with 1" with scenari
   })
 }
 
-test "what's printed reads back as the model says" (input: drawn.Input) with scenarios {
-  (all, lines) = (input.meters(), input.lines())
+fn check_printout(table_file: [u8], all: [Meter], lines: [drawn.Line]) {
   with_tool(() => {
-    write_file("table", input.table_file())
-    result = run_command("table", input: input.poem_file())
+    write_file("table", table_file)
+    result = run_command("table", input: drawn.poem_file(lines))
     expect result.stderr == ""
     expect printout.read_back(result.stdout) == printout.expected(all, lines)
     expect result.exit_code == if printout.shared_meters(all, lines).is_empty() { 1 } else { 0 }
   })
+}
+
+test "what's printed reads back as the model says" (input: drawn.Input) with scenarios {
+  check_printout(input.table_file(), input.meters(), input.lines())
+}
+
+test "a slip at any syllable of a real meter reads back as the model says" with scenarios {
+  all = meters.parse(example_table)
+  check_printout(example_table, all, drawn.every_slip(all[each(0..all.size)]))
 }
 
 fn refusal(message: Str) -> CommandResult {

@@ -61,6 +61,7 @@ pub fn expected(meters: [Meter], lines: [Line]) -> Printout {
     else => "Every line fits {names.size} meters:"
   }
 
+  counts = meters.map(meter => lines.count(line => fits(meter, line)))
   var paragraphs = List<Paragraph>()
   for line in lines {
     for meter in meters {
@@ -69,22 +70,22 @@ pub fn expected(meters: [Meter], lines: [Line]) -> Printout {
       }
     }
 
-    for meter in meters {
-      if not fits(meter, line)
-          and meters.all(other => rank(other, line, lines) <= rank(meter, line, lines)) {
+    // Meters rank by the lines that they fit, and if that's none, by how far this line gets.
+    ranks = List.filled_by(
+      meters.size,
+      at => (
+        counts[at],
+        if counts[at] == 0 { model.furthest(meters[at].slots, line.marks).0 } else { 0 },
+      ),
+    )
+    for at, meter in meters {
+      if ranks[at] == ranks.max() and not fits(meter, line) {
         paragraphs.push(expected_miss(meter, line))
       }
     }
   }
 
   Printout { heading: [title] + names, paragraphs }
-}
-
-// Meters rank by the lines that they fit, and those that fit none by how far this line follows
-// them.
-fn rank(meter: Meter, line: Line, lines: [Line]) -> (Int, Int) {
-  count = lines.count(other => fits(meter, other))
-  (count, if count == 0 { model.furthest(meter.slots, line.marks).0 } else { 0 })
 }
 
 fn expected_fit(meter: Meter, line: Line, form: [Text]) -> Paragraph {
