@@ -100,6 +100,10 @@ proof fn gets_into_foot(
 
   earlier = feet_before(slots, marks, boundaries, index, start)
   prove pattern(earlier + [foot]) == pattern(earlier) + foot.lengths
+
+  // Without these two, the search for a reading takes some twenty seconds.
+  prove is_permitted(slots, earlier + [foot])
+  prove follows(marks, pattern(earlier + [foot]), start + count)
 }
 
 // A foot that begins at `start`, within the limit, can't be followed beyond it.
