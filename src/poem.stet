@@ -30,6 +30,12 @@ fn parse_verse(line: Line) -> Verse {
 }
 
 fn parse_word(word: Str, line: Line) -> List<Syllable> {
+  // Each mark that's typed in the word is one syllable, in order.
+  claim if succeeds {
+    result.map(syllable => syllable.mark)
+      == word.char_list().filter_map(char => Mark.of_symbol(char))
+  }
+
   // Handbooks write x for a flexible syllable, so `x=` mustn't pass for one long syllable.
   if word.lower_ascii().contains("x")
       and word.chars.all(char => is_mark(char) or char is 'x' | 'X') {
@@ -43,7 +49,7 @@ fn parse_word(word: Str, line: Line) -> List<Syllable> {
   }
 
   (text, symbols) = unicode.split_suffix_where(word, char => is_mark(char))
-  marks = symbols.chars.filter_map(symbol => Mark.of_symbol(symbol))
+  marks = symbols.char_list().filter_map(symbol => Mark.of_symbol(symbol))
   if marks.is_empty() {
     fail line.mistake("\"{word}\" has to end with a mark: =, - or ~")
   }
@@ -56,6 +62,13 @@ fn parse_word(word: Str, line: Line) -> List<Syllable> {
     fail line.mistake("\"{word}\" has no letter before its mark: a mark is =, - or ~")
   }
 
+  prove text == word[..text.size] and symbols == word[text.size..]
+  prove word.char_list() == text.char_list() + symbols.char_list() by {
+    utf8_chars_cut(word, text.size)
+  }
+
+  prove text.char_list().filter_map(char => Mark.of_symbol(char)).is_empty()
+  prove marks == symbols.char_list().filter_map(char => Mark.of_symbol(char))
   marks.map(mark => Syllable { text, mark })
 }
 
