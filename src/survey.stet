@@ -98,7 +98,6 @@ pub fn likeliest_meters(meters: [Meter], verses: [Verse]) -> List<Meter> {
     invariant most == 1 or not likeliest.is_empty()
 
     count = verses.count(verse => is_fit(meter, verse))
-    prove count == lines_fitting(meter, verses)
     if count > most { likeliest.clear() }
     if count >= most { likeliest.push(meter) }
     most = max(most, count)
@@ -117,45 +116,18 @@ pub fn findings(meters: [Meter], likeliest: [Meter], verse: Verse) -> List<Findi
   )
 
   everywhere = scan_all(meters, verse)
-  proof filter_in_step(
-    everywhere,
-    meters,
-    verse,
-    finding => finding.scansion is :fits(_),
-    meter => verse_fits(meter, verse),
-  )
+  proof splits_fits_from_misses(everywhere, meters, verse)
   fits = everywhere.filter(finding => finding.scansion is :fits(_))
-  prove describe_each(fits, fits_to_show(meters, verse), verse)
   misses = if likeliest.is_empty() {
     furthest = everywhere.filter_map(finding => finding.fails_at()).max()
-    prove every index, finding in everywhere {
-      (finding.fails_at() is some(at) and at == furthest)
-        == is_furthest_miss(meters[index], meters, verse)
-    } by {
-      latest_miss_is_furthest(everywhere, meters, verse, furthest, index)
-    }
-
-    proof filter_in_step(
-      everywhere,
-      meters,
-      verse,
-      finding => finding.fails_at() is some(at) and at == furthest,
-      meter => is_furthest_miss(meter, meters, verse),
-    )
+    proof keeps_furthest_misses(everywhere, meters, verse, furthest)
     everywhere.filter(finding => finding.fails_at() is some(at) and at == furthest)
   } else {
     in_likeliest = scan_all(likeliest, verse)
-    proof filter_in_step(
-      in_likeliest,
-      likeliest,
-      verse,
-      finding => finding.scansion is :misses(_),
-      meter => not verse_fits(meter, verse),
-    )
+    proof splits_fits_from_misses(in_likeliest, likeliest, verse)
     in_likeliest.filter(finding => finding.scansion is :misses(_))
   }
 
-  prove describe_each(misses, misses_to_show(meters, likeliest, verse), verse)
   fits + misses
 }
 

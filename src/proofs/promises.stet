@@ -39,16 +39,11 @@ pub proof fn odd_line_fails(meters: [Meter], verses: [Verse], odd: Int, meter: M
     finding.scansion is :misses(_) and describes(finding, meter, verses[odd])
   }
 
-  prove every other in meters { lines_fitting(other, verses) < verses.size } by {
-    fits_every_line(other, verses)
-  }
-
-  prove verses == verses[..odd] + [verses[odd]] + verses[odd + 1..]
+  // No meter fits every line, and this one fits all but one, so it's among the likeliest.
+  prove every other in meters { lines_fitting(other, verses) < verses.size }
 
   fits_every_line(meter, verses[..odd])
   fits_every_line(meter, verses[odd + 1..])
-  prove lines_fitting(meter, verses) == verses.size - 1
-  prove is_likeliest(meter, meters, verses)
   is_found(meters, likeliest_meters(meters, verses), verses[odd], meter)
 }
 
@@ -63,11 +58,6 @@ pub proof fn poem_with_no_meter_fails(meters: [Meter], verses: [Verse]) {
 
   if likeliest_meters(meters, verses) returns likeliest {
     if likeliest.is_empty() {
-      prove not poem_fits(meters[0], verses)
-      prove every meter in meters { not verse_fits(meter, verses[0]) } by {
-        fits_no_line(meter, verses)
-      }
-
       line_with_no_meter_fails(meters, verses, verses[0])
     } else if verses.first_where(verse => not verse_fits(likeliest[0], verse)) is some(verse) {
       is_found(meters, likeliest, verse, likeliest[0])
@@ -85,5 +75,4 @@ pub proof fn poem_with_meter_never_fails(meters: [Meter], verses: [Verse], verse
   fits_every_line(shared, verses)
   prove not likeliest.is_empty()
   prove every meter in likeliest { verse_fits(meter, verse) } by { fits_every_line(meter, verses) }
-  prove misses_to_show(meters, likeliest, verse).is_empty()
 }

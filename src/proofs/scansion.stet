@@ -101,8 +101,10 @@ proof fn gets_into_foot(
   earlier = feet_before(slots, marks, boundaries, index, start)
   prove pattern(earlier + [foot]) == pattern(earlier) + foot.lengths
 
-  // Without these two, the search for a reading takes some twenty seconds.
+  // Saying that the reading is permitted shortens the search for it.
   prove is_permitted(slots, earlier + [foot])
+
+  // So does saying that the line follows it.
   prove follows(marks, pattern(earlier + [foot]), start + count)
 }
 

@@ -19,6 +19,60 @@ proof fn filter_in_step(
   }
 }
 
+proof fn splits_fits_from_misses(found: [Finding], meters: [Meter], verse: Verse) {
+  require describe_each(found, meters, verse)
+  claim describe_each(
+    found.filter(finding => finding.scansion is :fits(_)),
+    fits_to_show(meters, verse),
+    verse,
+  )
+  claim describe_each(
+    found.filter(finding => finding.scansion is :misses(_)),
+    meters.filter(meter => not verse_fits(meter, verse)),
+    verse,
+  )
+
+  filter_in_step(
+    found,
+    meters,
+    verse,
+    finding => finding.scansion is :fits(_),
+    meter => verse_fits(meter, verse),
+  )
+  filter_in_step(
+    found,
+    meters,
+    verse,
+    finding => finding.scansion is :misses(_),
+    meter => not verse_fits(meter, verse),
+  )
+}
+
+proof fn keeps_furthest_misses(found: [Finding], meters: [Meter], verse: Verse, latest: Size?) {
+  require describe_each(found, meters, verse)
+  require latest == found.filter_map(finding => finding.fails_at()).max()
+  claim describe_each(
+    found.filter(finding => finding.fails_at() is some(at) and at == latest),
+    meters.filter(meter => is_furthest_miss(meter, meters, verse)),
+    verse,
+  )
+
+  prove every index, finding in found {
+    (finding.fails_at() is some(at) and at == latest)
+      == is_furthest_miss(meters[index], meters, verse)
+  } by {
+    latest_miss_is_furthest(found, meters, verse, latest, index)
+  }
+
+  filter_in_step(
+    found,
+    meters,
+    verse,
+    finding => finding.fails_at() is some(at) and at == latest,
+    meter => is_furthest_miss(meter, meters, verse),
+  )
+}
+
 // A line gets past every syllable before its miss, and none from there on.
 proof fn gets_up_to_miss(finding: Finding, meter: Meter, verse: Verse, at: Int) {
   require describes(finding, meter, verse), finding.fails_at() == at
@@ -46,6 +100,7 @@ proof fn latest_miss_is_furthest(
         gets_as_far(meters[index], meters[other], verse) == (other_at <= at)
       }
     } by {
+      // Each miss says just how far the line gets in its meter.
       if finding.fails_at() is some(other_at) {
         gets_up_to_miss(found[index], meters[index], verse, at)
         gets_up_to_miss(finding, meters[other], verse, other_at)
@@ -59,21 +114,10 @@ proof fn fits_every_line(meter: Meter, verses: [Verse]) {
   claim (lines_fitting(meter, verses) == verses.size) == poem_fits(meter, verses)
 }
 
-proof fn fits_no_line(meter: Meter, verses: [Verse]) {
-  claim if lines_fitting(meter, verses) == 0 {
-    every verse in verses { not verse_fits(meter, verse) }
-  }
-}
-
 proof fn is_found(meters: [Meter], likeliest: [Meter], verse: Verse, meter: Meter) {
   require fits_to_show(meters, verse).has(meter)
     or misses_to_show(meters, likeliest, verse).has(meter)
   claim any finding in findings(meters, likeliest, verse) { describes(finding, meter, verse) }
-
-  shown = fits_to_show(meters, verse) + misses_to_show(meters, likeliest, verse)
-  if shown.find(meter) is some(index) {
-    prove describes(findings(meters, likeliest, verse)[index], meter, verse)
-  }
 }
 
 // Among meters that a line fails, there's always one that it follows furthest.
