@@ -42,8 +42,8 @@ pub proof fn odd_line_fails(meters: [Meter], verses: [Verse], odd: Int, meter: M
   // No meter fits every line, and this one fits all but one, so it's among the likeliest.
   prove every other in meters { lines_fitting(other, verses) < verses.size }
 
-  fits_every_line(meter, verses[..odd])
-  fits_every_line(meter, verses[odd + 1..])
+  fits_every_line(meter, verses[..odd])      // These are the lines before the odd one,
+  fits_every_line(meter, verses[odd + 1..])  // and those after it.
   is_found(meters, likeliest_meters(meters, verses), verses[odd], meter)
 }
 

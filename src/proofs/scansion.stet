@@ -99,7 +99,6 @@ proof fn gets_into_foot(
   claim gets_past(slots, marks, start + count)
 
   earlier = feet_before(slots, marks, boundaries, index, start)
-  prove pattern(earlier + [foot]) == pattern(earlier) + foot.lengths
 
   // Saying that the reading is permitted shortens the search for it.
   prove is_permitted(slots, earlier + [foot])
