@@ -20,6 +20,7 @@ SPEC.md leaves these open. Each has the answer that the program gives today.
 5. A meter is named for my poem only if every line fits it.
 6. When several meters fit, I see them all.
 7. A typing mistake that breaks the notation is refused with its line number, and never skipped.
+8. If my poem has no meter, I'm shown a line that fails, and a line that alone is the cause is always shown failing.
 
 ## Other rules
 - Meters are shown in the table's order, and a line's fits come before its failures.
