@@ -34,6 +34,18 @@ test "a name means one thing" {
     == "1: a foot's name can't be just marks, or have /, | or parentheses in it"
 }
 
+test "a foot can't be defined again under a name that looks the same" {
+  name = each("fa ilun\u{200c}", "fa  ilun", "fa\u{a0}ilun")
+  expect mistake_in("foot fa ilun: =-=\nfoot {name}: --=\nmeter A: {name}")
+    .starts_with("2: there's already a foot named")
+}
+
+test "a name that can't be seen, or looks like marks, is refused" {
+  expect mistake_in("meter \u{200b}: =") == "1: the meter has no name"
+  expect mistake_in("foot =\u{200c}-: --")
+    == "1: a foot's name can't be just marks, or have /, | or parentheses in it"
+}
+
 test "a foot has one or more syllables, and none is flexible" {
   expect mistake_in(each("foot a:", "meter A:", "meter A: =/", "meter A: =|", "meter A: =/()"))
     == "1: a foot has no syllables"

@@ -26,6 +26,11 @@ test "a handbook's x isn't taken for a syllable's text" {
   expect mistake_in(word) == "1: \"{word}\" has an x for a mark: write ~ for a flexible syllable"
 }
 
+test "a non-joiner doesn't hide a handbook's x" {
+  expect mistake_in("=-== -=-= x\u{200c}= =")
+    == "1: \"x\u{200c}=\" has an x for a mark: write ~ for a flexible syllable"
+}
+
 test "a dash or a sign that could pass for a mark is refused, wherever it is in a word" {
   // These are dashes, then other forms of = and ~, and then the signs that handbooks use.
   signs = "‐‑‒–—―−⁃﹣－─˗\u{ad}" + "＝═꞊～∼˜⁓≈" + "⏑⏒⏓˘¯ˉ×"

@@ -33,6 +33,11 @@ test "a division has the syllables' text and the feet's names" {
       """
 }
 
+test "a tab in a name is printed as a space" {
+  expect paragraph_for("foot fa\tl: =\nmeter A\tB: fa\tl", "=")
+    == "Line 1 fits A B:\n  =\n  =\n  fa l\n"
+}
+
 test "a miss points at its syllable, and says what's wrong" {
   expect paragraph_for("meter A: =-=", "a= b= c=")
     == "Line 1 fails A at syllable 2: it's long, and only a short one can come here.\n  a= [b=] c=\n"
