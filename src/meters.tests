@@ -46,6 +46,50 @@ test "a name that can't be seen, or looks like marks, is refused" {
     == "1: a foot's name can't be just marks, or have /, | or parentheses in it"
 }
 
+table Unseen | text: Str {
+  nothing    | ""
+  non_joiner | "\u{200c}"
+  joiner     | "\u{200d}"
+  zero_width | "\u{200b}"
+  no_break   | "\u{2060}"
+  selector   | "\u{fe0f}"
+}
+
+table Gap  | text: Str {
+  single   | " "
+  double   | "  "
+  tab      | "\t"
+  no_break | "\u{a0}"
+  split    | " \u{200c} "
+}
+
+type Typing { unseen: [Unseen; 7], gap: Gap }
+
+// Types a name with something unseen around each character, and any kind of gap for a space.
+fn Typing.apply(self, name: Str) -> Text {
+  var typed = copy @unseen[0].text
+  for index, char in name.char_list() {
+    if char == ' ' { typed.add(@gap.text) } else { typed.push_char(char) }
+    typed.add(@unseen[index + 1].text)
+  }
+
+  typed
+}
+
+test "names that look the same are the same name" (first: Typing, second: Typing) {
+  name = each("fa lun", "فع لن")
+  (one, other) = (first.apply(name), second.apply(name))
+  keyword = each("foot", "meter")
+  expect mistake_in("{keyword} {one}: =\n{keyword} {other}: -")
+    .starts_with("2: there's already a {keyword} named")
+  expect parse("foot {one}: =-\nmeter A: {other}")[0].slots[0].feet[0].lengths == [:long, :short]
+}
+
+test "a name that's refused is refused however it's typed" (typing: Typing) {
+  name = each(" ", "= -", "a/b")
+  expect mistake_in("foot {typing.apply(name)}: =") == mistake_in("foot {name}: =")
+}
+
 test "a foot has one or more syllables, and none is flexible" {
   expect mistake_in(each("foot a:", "meter A:", "meter A: =/", "meter A: =|", "meter A: =/()"))
     == "1: a foot has no syllables"

@@ -105,3 +105,18 @@ test "whatever is typed, a line that's accepted has lost nothing" (words: List<L
       == unicode.words(line).join("")
   }
 }
+
+fn marks_in(line: Str) -> List<Mark>? {
+  verses = parse(line) catch _ { return none }
+  verses[0].marks()
+}
+
+test "a word with an invisible character is refused, or read as it looks" {
+  keys = ["", "x", "a", ";", "=", "-"]
+  before = keys[each(0..keys.size)] + keys[each(0..keys.size)]
+  after = keys[each(0..keys.size)] + "="
+  for unseen in "\u{200b}\u{200c}\u{200d}\u{2060}\u{fe0f}\u{34f}\u{3164}".chars {
+    marks = marks_in("{before}{unseen}{after}")
+    expect marks is none or marks == marks_in("{before}{after}")
+  }
+}
