@@ -28,7 +28,7 @@ SPEC.md leaves these open. Each has the answer that the program gives today.
 - A line that ends too soon fails at the syllable after its last.
 - A poem with no lines, a table with no meters, and a meter with only optional parts are refused.
 - The first mistake in a file is reported, and no results are printed. Within its line, a byte that isn't UTF-8 or a control character counts as coming first.
-- Two feet or two meters can't have the same name. Case, and how an accent was typed, don't make names differ.
+- Two feet or two meters can't have the same name. Case, spacing between words, invisible characters and how an accent was typed don't make names differ. A name is printed with single spaces.
 - A name ends at its line's first colon. A foot's name can't be just marks, or have `/`, `|` or parentheses in it.
 - A table's feet can't have flexible syllables. Write both feet, as in `=-== | --==`.
 - Spaces between a foot's marks are ignored, so `=- ==` in a table is one foot.

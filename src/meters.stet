@@ -10,16 +10,18 @@ import ./prosody { Foot, Length, Mark, Meter, Slot }
 import ./source { Line, Mistake }
 
 type Keyword = foot | meter
-type Definition { keyword: Keyword, name: Str, body: Str }
+type Definition { keyword: Keyword, name: Text, body: Str }
 
-// The keys are from `unicode.name_key`.
+// The keys are from `name_key`.
 type NamedFeet = Map<Text, Foot>
+
+fn name_key(name: Str) -> Text { unicode.name_key(source.as_seen(name)) }
 
 pub fn parse(contents: [u8]) -> List<Meter> {
   var feet = Map<Text, Foot>(), meters = List<Meter>(), defined = Set<(Keyword, Text)>()
   source.each_content_line(contents, line => {
     definition = parse_definition(line)
-    key = unicode.name_key(definition.name)
+    key = name_key(definition.name)
     if not defined.add((definition.keyword, key)) {
       fail line.mistake("there's already a {definition.keyword.name} named \"{definition.name}\"")
     }
@@ -43,14 +45,14 @@ fn parse_definition(line: Line) -> Definition {
   (some(keyword), some(body)) = (Keyword.from_name(word), rest)
     else fail line.mistake(`expected "foot NAME: SYLLABLES" or "meter NAME: FEET"`)
 
-  name = unicode.trim(spaced_name)
-  if name.is_empty() { fail line.mistake("the {keyword.name} has no name") }
+  name = unicode.words(spaced_name).join(" ")
+  if source.as_seen(name).is_empty() { fail line.mistake("the {keyword.name} has no name") }
   Definition { keyword, name, body: unicode.trim(body) }
 }
 
 fn parse_named_foot(definition: Definition, line: Line) -> Foot {
   name = definition.name
-  if is_all_marks(name) or name.chars.any(char => char is '/' | '|' | '(' | ')') {
+  if is_all_marks(source.as_seen(name)) or name.chars.any(char => char is '/' | '|' | '(' | ')') {
     fail line.mistake("a foot's name can't be just marks, or have /, | or parentheses in it")
   }
 
@@ -88,8 +90,7 @@ fn parse_foot(text: Str, feet: NamedFeet, line: Line) -> Foot {
   }
 
   if is_all_marks(text) { return Foot { lengths: parse_lengths(text, line) } }
-  feet.get(unicode.name_key(text))
-    else fail line.mistake("no foot named \"{text}\" is defined above")
+  feet.get(name_key(text)) else fail line.mistake("no foot named \"{text}\" is defined above")
 }
 
 fn parse_lengths(text: Str, line: Line) -> List<Length> {

@@ -36,9 +36,7 @@ fn parse_word(word: Str, line: Line) -> List<Syllable> {
       == word.char_list().filter_map(char => Mark.of_symbol(char))
   }
 
-  // Handbooks write x for a flexible syllable, so `x=` mustn't pass for one long syllable.
-  if word.lower_ascii().contains("x")
-      and word.chars.all(char => is_mark(char) or char is 'x' | 'X') {
+  if has_x_for_mark(word) {
     fail line.mistake("\"{word}\" has an x for a mark: write ~ for a flexible syllable")
   }
 
@@ -73,6 +71,12 @@ fn parse_word(word: Str, line: Line) -> List<Syllable> {
 }
 
 fn is_mark(char: Char) -> Bool { Mark.of_symbol(char) is not none }
+
+// Handbooks write x for a flexible syllable, so `x=` mustn't pass for one long syllable.
+fn has_x_for_mark(word: Str) -> Bool {
+  seen = source.as_seen(word).lower_ascii()
+  seen.has('x') and seen.chars.all(char => is_mark(char) or char == 'x')
+}
 
 // Word processors and handbooks have many dashes and signs for the marks. If one were taken for
 // text, the line would lose a syllable. It isn't taken for a mark either, since a long dash may

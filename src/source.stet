@@ -11,6 +11,17 @@ pub fn Line.mistake(self, message: Str) -> Mistake { Mistake { line_number: @num
 // Names a character that a message can't show, or that looks like another.
 pub fn code_point(char: Char) -> Text { "U+{Int(char).hex(4).upper_ascii()}" }
 
+// Returns text as a reader sees it, with no invisible characters and single spaces between its
+// words. That's for judging it only, since Urdu spelling needs the invisible non-joiner.
+pub fn as_seen(text: Str) -> Text {
+  var visible = ""
+  for char in text.chars {
+    if not unicode.is_default_ignorable(char) { visible.push_char(char) }
+  }
+
+  unicode.words(visible).join(" ")
+}
+
 // Passes on the lines that aren't blank or comments, trimmed and without direction marks. Each is
 // handled before the next is looked at, so that the first mistake in the file is the one reported.
 pub fn each_content_line(contents: [u8], handle: fn(Line) fails Mistake) {
