@@ -1,4 +1,5 @@
 import ./meters
+import ./screen
 
 fn paragraph_for(table_text: Str, line: Str) -> Text {
   all = meters.parse(table_text)
@@ -47,4 +48,16 @@ test "a miss points at its syllable, and says what's wrong" {
     == "Line 1 fails A at syllable 4: the meter has already ended.\n  = - = [~] =\n"
   expect paragraph_for("meter A: =-=", "=-")
     == "Line 1 fails A at syllable 3: the line ends, but the meter goes on.\n  = - [ ]\n"
+}
+
+test "on a screen, Urdu syllables and names stay above and below their own lengths" {
+  table_text = "foot فعل: -=\nfoot فع لن: ==\nmeter A: فعل / فع لن"
+  rows = paragraph_for(table_text, "ہو- ا~ کیا= ہے~").lines().map(row => copy row)
+  expect screen.reversed_stretches(rows[1]) == ["ہو", "ا", "کیا", "ہے"]
+  expect screen.reversed_stretches(rows[3]) == ["فعل", "فع لن"]
+}
+
+test "on a screen, each Urdu syllable of a line that fails keeps its own mark" {
+  rows = paragraph_for("meter A: -==", "ہو- ا~ کیا= ہے~").lines().map(row => copy row)
+  expect screen.reversed_stretches(rows[1]) == ["ہو", "ا", "کیا", "ہے"]
 }
