@@ -4,7 +4,8 @@ import ./model
 import ./prosody { Foot, Length, Mark, Meter, Slot }
 
 type Lengths = List<Length> where 1 <= it.size <= 3
-data DrawnFoot { lengths: Lengths, is_named: Bool }
+type Naming = unnamed | roman | urdu
+data DrawnFoot { lengths: Lengths, naming: Naming }
 type Choices = List<DrawnFoot> where 1 <= it.size <= 2
 data DrawnSlot { choices: Choices, is_extra: Bool }
 type Slots = List<DrawnSlot> where 1 <= it.size <= 4
@@ -18,10 +19,11 @@ table Spelling | text: Str {
   wide         | "心"
   bracketed    | "[kyā]"
   slashed      | "/se"
+  punctuated   | "kyā؟"
 }
 
 data Style { spelling: Spelling, is_flexible: Bool }
-type Styles = List<Style> where 1 <= it.size <= 7
+type Styles = List<Style> where 1 <= it.size <= 8
 type Slip = correct | flip(u8) | drop(u8) | insert(u8, Mark)
 data DrawnLine { meter: u8, form: u8, slip: Slip, styles: Styles, follows_comment: Bool }
 type Lines = List<DrawnLine> where 1 <= it.size <= 4
@@ -43,13 +45,16 @@ pub fn Input.meters(self) -> List<Meter> {
 }
 
 fn slot_of(choices: [DrawnFoot], is_extra: Bool) -> Slot {
-  feet = choices.map(foot => Foot {
-    name: if foot.is_named { foot.lengths.map(length => length.name).join(" ") } else { "" },
-    lengths: foot.lengths,
-    is_extra,
-  })
-
+  feet = choices.map(foot => Foot { name: name_of(foot), lengths: foot.lengths, is_extra })
   Slot { feet: if is_extra { [Foot { lengths: [] }] + feet } else { feet } }
+}
+
+fn name_of(foot: DrawnFoot) -> Text {
+  match foot.naming {
+    :unnamed => ""
+    :roman => foot.lengths.map(length => length.name).join(" ")
+    :urdu => foot.lengths.map(length => if length == :long { "فا" } else { "ع" }).join(" ")
+  }
 }
 
 // Each named foot is defined just above the first meter that uses it.

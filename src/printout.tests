@@ -4,6 +4,7 @@ import unicode
 import ./drawn { Line }
 import ./model
 import ./prosody { Meter }
+import ./screen
 
 pub data Printout { heading: List<Text>, paragraphs: List<Paragraph> }
 pub data Paragraph { title: Text, body: Body }
@@ -20,9 +21,21 @@ pub fn read_back(stdout: Str) -> Printout {
     heading: blocks[0].map(line => copy line),
     paragraphs: blocks[1..].map(lines => Paragraph {
       title: lines[0],
-      body: if lines.size == 2 { read_pointed(lines[1]) } else { read_divided(lines[1..]) },
+      body: read_body(lines[1..]),
     }),
   }
+}
+
+fn read_body(lines: [Str]) -> Body {
+  // A screen may turn around a syllable's text or a foot's name, but never a mark or a column.
+  for line in lines {
+    for stretch in screen.reversed_stretches(line) {
+      expect not stretch.chars.any(char => char is '=' | '-' | '~' | '/')
+    }
+  }
+
+  rows = lines.map(line => line.replace("\u{200e}", ""))
+  if rows.size == 1 { read_pointed(rows[0]) } else { read_divided(rows) }
 }
 
 // A syllable ends with its mark, so only the one that's pointed at ends with a bracket.
@@ -33,7 +46,7 @@ fn read_pointed(row: Str) -> Body {
   :pointed(words[..at], words[at][1..words[at].size - 1], words[at + 1..])
 }
 
-fn read_divided(lines: [Str]) -> Body {
+fn read_divided(lines: [Text]) -> Body {
   rows = lines.map(line => line.split_text("  /  ").list())
 
   // A foot's lengths and name are directly below its syllables.
