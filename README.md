@@ -17,7 +17,7 @@ The command is `taqti TABLE [POEM]`. With no POEM, it reads standard input.
       - - = =           /  - = - =          /  = =
       faʿilātun         /  mafāʿilun        /  faʿlun
 
-The rows are the line as you marked it, the lengths as the meter reads them, and the feet. A line's number is its line in the file.
+The rows are the line as you marked it, the lengths as the meter reads them, and the feet. A line's number is its line in the file. Syllables and feet run from left to right even in Urdu script, which is printed between invisible direction marks to keep it above its own lengths. A terminal that turns Urdu around but ignores those marks still shows such a row backward.
 
     $ echo '=-== -=-= ===' | out/taqti examples/meters.txt
     No meter fits every line.

@@ -45,26 +45,29 @@ fn division(syllables: [Syllable], feet: [Foot]) -> Text {
     symbols = foot.lengths.map(length => "{length.symbol}").join(" ")
     marked.push(syllables[start..end].map(syllable => written(syllable)).join(" "))
     lengths.push(if foot.is_extra { "({symbols})" } else { symbols })
-    names.push(
-      if not foot.name.is_empty() { foot.name } else if foot.is_extra { "extra" } else { symbols }
-    )
+    unnamed: Str = if foot.is_extra { "extra" } else { symbols }
+    names.push(kept_in_place(if foot.name.is_empty() { unnamed } else { foot.name }))
     start = end
   }
 
-  var rows: List<List<Text>> = [row(marked), row(lengths)]
-  if feet.any(foot => not foot.name.is_empty()) { rows.push(row(names)) }
-  unicode.format_table(rows, [])
+  var rows: List<List<Text>> = [marked, lengths]
+  if feet.any(foot => not foot.name.is_empty()) { rows.push(names) }
+  in_columns(rows)
 }
 
-// The empty first cell indents the row.
-fn row(cells: [Text]) -> List<Text> {
-  var separated = List<Text>()
-  for index, cell in cells {
-    separated.push(if index == 0 { "" } else { "/" })
-    separated.push(cell)
+// `unicode.format_table` won't do, since it drops the direction marks from `kept_in_place`.
+fn in_columns(rows: [List<Text>]) -> Text {
+  var widths = List.filled(rows[0].size, 0), text = ""
+  for row in rows {
+    for at, cell in row { widths[at] = max(widths[at], unicode.display_width(cell)) }
   }
 
-  separated
+  for row in rows {
+    cells = List.filled_by(row.size, at => unicode.pad_end(row[at], widths[at]))
+    text.add("  {cells.join("  /  ").trim_end()}\n")
+  }
+
+  text
 }
 
 fn explanation(syllables: [Syllable], miss: Miss) -> Str {
@@ -84,4 +87,16 @@ fn pointed_line(syllables: [Syllable], at: Size) -> Text {
   words.join(" ")
 }
 
-fn written(syllable: Syllable) -> Text { "{syllable.text}{syllable.mark.symbol}" }
+fn written(syllable: Syllable) -> Text { "{kept_in_place(syllable.text)}{syllable.mark.symbol}" }
+
+// A screen turns around a run of Urdu words along with the marks and slashes between them, which
+// would put them over the wrong lengths. An invisible left-to-right mark on each side ends the run.
+fn kept_in_place(text: Str) -> Text {
+  if text.chars.any(char => is_right_to_left(char)) { "\u{200e}{text}\u{200e}" } else { text }
+}
+
+// Unicode keeps these blocks for Arabic, Hebrew and the other scripts that run right to left.
+fn is_right_to_left(char: Char) -> Bool {
+  Int(char) is 0x0590..=0x08ff | 0xfb1d..=0xfdff | 0xfe70..=0xfeff
+    or Int(char) is 0x10800..=0x10fff | 0x1e800..=0x1efff
+}

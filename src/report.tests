@@ -61,3 +61,8 @@ test "on a screen, each Urdu syllable of a line that fails keeps its own mark" {
   rows = paragraph_for("meter A: -==", "ہو- ا~ کیا= ہے~").lines().map(row => copy row)
   expect screen.reversed_stretches(rows[1]) == ["ہو", "ا", "کیا", "ہے"]
 }
+
+test "a row of Urdu syllables can be pasted back into a poem" {
+  line = "ہو- ا~ کیا= ہے~"
+  expect poem.parse(paragraph_for("meter A: -===", line).lines()[1]) == poem.parse(line)
+}
