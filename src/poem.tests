@@ -43,6 +43,21 @@ test "a dash or a sign that could pass for a mark is refused, wherever it is in 
   }
 }
 
+test "a breve, macron or tilde with no letter under it isn't a syllable's text" {
+  // Text that's copied from a PDF often has a space and a combining accent for ˘, ¯ or ˜.
+  word = "{each("\u{306}", "\u{304}", "\u{303}", "_\u{306}")}="
+  expect mistake_in("=-== -=-= {word} =")
+    == "1: \"{word}\" has no letter before its mark: a mark is =, - or ~"
+}
+
+test "a line or a tie between two syllables doesn't make them one" {
+  for sign in "‾‿ˍー＿︶".chars {
+    expect mistake_in("di{sign}le~")
+      == "1: \"di{sign}le~\" has {source.code_point(sign)}, which isn't a mark or a letter: "
+        + "write =, - or ~"
+  }
+}
+
 test "punctuation or an invisible character isn't taken for a syllable's text" {
   // After the ASCII ones come the tatweel and Urdu's full stop, which both look like dashes.
   text = each("_", ".", "+", "^", "/", "|", "__", "\u{640}", "\u{6d4}", "\u{200b}", "\u{fe0f}")
