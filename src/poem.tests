@@ -135,3 +135,41 @@ test "a word with an invisible character is refused, or read as it looks" {
     expect marks is none or marks == marks_in("{before}{after}")
   }
 }
+
+// Ordinary letters and digits are left out, and one unassigned and one private character stand for
+// the rest of their kind.
+fn every_sign() -> List<Char> {
+  var signs: List<Char> = ['\u{378}', '\u{f02d}']
+  for code in 0x80..0x110000 {
+    char = Char.of(u32(code)) else continue
+    if unicode.category(char).label is "Lu" | "Ll" | "Lt" | "Lo" | "Nd" | "Cn" | "Co" { continue }
+    if not (char.is_space() or char.is_unsafe_to_print()) { signs.push(char) }
+  }
+
+  signs
+}
+
+// Accents, vowel signs, invisible characters and a script's own small letters belong to spelling.
+fn is_spelling(char: Char) -> Bool {
+  unicode.category(char) is :nonspacing_mark | :spacing_mark
+    or (unicode.is_default_ignorable(char) and char != '\u{ad}')
+    or (unicode.category(char) == :modifier_letter and unicode.script(char) != :common)
+}
+
+test "in all of Unicode, these are the only signs that a word can have beside its letters" {
+  var accepted = ""
+  for sign in every_sign() {
+    is_accepted = marks_in("di{sign}le~") is not none
+    if is_spelling(sign) { expect is_accepted } else if is_accepted { accepted.push_char(sign) }
+  }
+
+  expect accepted == "«·»ʹʻʼʽʾʿˀˁˈˌː\u{60c}\u{61b}\u{61f}\u{640}\u{6d4}।॥‘’‚“”„…′‹›\u{fd3e}\u{fd3f}"
+}
+
+test "in all of Unicode, no accent that scripts share is a syllable's text, unless it's Urdu's" {
+  urdu = unicode.property_ranges("scx=Arabic") else panic("Arabic is a script")
+  for sign in every_sign().filter(sign => unicode.script(sign) == :inherited) {
+    is_urdu = urdu.chunks(2).any(range => range[0] <= Int(sign) <= range[1])
+    expect (marks_in("{sign}=") is not none) == is_urdu
+  }
+}
