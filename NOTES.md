@@ -33,7 +33,7 @@ SPEC.md leaves these open. Each has the answer that the program gives today.
 - A table's feet can't have flexible syllables. Write both feet, as in `=-== | --==`.
 - Spaces between a foot's marks are ignored, so `=- ==` in a table is one foot.
 - A syllable's text can't have a mark in it, so an izafat is written `di- le~` and not `dil-e~`.
-- A word of a poem can't have a dash or a sign from outside ASCII, such as `–`, `−`, `˜`, `⏑` or `×`, since it could be meant as a mark.
-- A syllable's text needs a letter, a digit, a vowel sign or an apostrophe, so `_=` and `.=` are refused. A tatweel doesn't count as a letter.
+- A word of a poem can't have a dash or a sign from outside ASCII, such as `–`, `−`, `˜`, `⏑`, `‾` or `×`, since it could be meant as a mark. Quotation marks, the usual punctuation of Urdu and Hindi, and signs of transliteration such as `ʿ` are allowed.
+- A syllable's text needs a letter, a digit, a vowel sign or an apostrophe, so `_=` and `.=` are refused. A tatweel or an accent by itself doesn't count.
 - A word of a poem that has only marks and `x`, with at least one `x`, is refused. Handbooks use `x` for a flexible syllable, and it would otherwise be taken as text.
 - Invisible direction marks are ignored. Control characters other than tabs and LF or CR LF line endings are refused.

@@ -40,7 +40,7 @@ fn parse_word(word: Str, line: Line) -> List<Syllable> {
     fail line.mistake("\"{word}\" has an x for a mark: write ~ for a flexible syllable")
   }
 
-  if word.chars.first_where(char => could_pass_for_mark(char)) is some(char) {
+  if word.chars.first_where(char => not can_be_in_word(char)) is some(char) {
     fail line.mistake(
       "\"{word}\" has {source.code_point(char)}, which isn't a mark or a letter: write =, - or ~"
     )
@@ -78,22 +78,39 @@ fn has_x_for_mark(word: Str) -> Bool {
   seen.has('x') and seen.chars.all(char => is_mark(char) or char == 'x')
 }
 
-// Word processors and handbooks have many dashes and signs for the marks. If one were taken for
-// text, the line would lose a syllable. It isn't taken for a mark either, since a long dash may
-// stand for one long syllable or for two short ones.
-fn could_pass_for_mark(char: Char) -> Bool {
-  if Int(char) < 0x80 { return false }
-  unicode.category(char) is :dash_punctuation | :math_symbol | :modifier_symbol | :other_symbol
-    or char is '\u{ad}' | '\u{2c9}' | '\u{2043}' | '\u{2053}'  // Unicode files these elsewhere.
+// The signs from outside ASCII that belong to spelling or punctuation. The escapes are Urdu's
+// comma, semicolon, question mark, full stop, tatweel and ornate parentheses.
+const spelling_signs =
+  "ʹʻʼʽʾʿˀˁˈˌː‘’‚“”„«»‹›…·′।॥\u{60c}\u{61b}\u{61f}\u{6d4}\u{640}\u{fd3e}\u{fd3f}"
+
+// Word processors and handbooks have too many dashes and signs for the marks to list, so this lists
+// what's allowed. If one were taken for text, the line would lose a syllable. It isn't taken for a
+// mark either, since a long dash may stand for one long syllable or for two short ones.
+fn can_be_in_word(char: Char) -> Bool {
+  if Int(char) < 0x80 or spelling_signs.chars.has(char) { return true }
+  match unicode.category(char) {
+    :uppercase_letter | :lowercase_letter | :titlecase_letter | :other_letter => true
+    :decimal_number | :nonspacing_mark | :spacing_mark => true
+    :modifier_letter => unicode.script(char) != :common
+    else => unicode.is_default_ignorable(char) and char != '\u{ad}'  // A soft hyphen can be seen.
+  }
 }
 
 // Whether a character can be a syllable's text by itself. An izafat may be just a vowel sign, and
 // an ain just an apostrophe. Modifier letters are left out, since the tatweel looks like a dash.
 fn can_spell(char: Char) -> Bool {
   if char is '\'' | '`' | '‘' | '’' | 'ʻ' | 'ʼ' | 'ʾ' | 'ʿ' { return true }
+  if unicode.is_default_ignorable(char) { return false }
   match unicode.category(char) {
-    :uppercase_letter | :lowercase_letter | :titlecase_letter | :decimal_number => true
-    :other_letter | :nonspacing_mark | :spacing_mark => not unicode.is_default_ignorable(char)
+    :uppercase_letter | :lowercase_letter | :titlecase_letter | :other_letter => true
+    :decimal_number => true
+    :nonspacing_mark | :spacing_mark => not is_accent(char)
     else => false
   }
+}
+
+// An accent belongs to no one script, and by itself it may be a breve, a macron or a tilde. Urdu's
+// vowel signs belong to none either, since Syriac has them too.
+fn is_accent(sign: Char) -> Bool {
+  unicode.script(sign) == :inherited and sign is not '\u{64b}'..='\u{670}'
 }

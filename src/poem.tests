@@ -167,9 +167,10 @@ test "in all of Unicode, these are the only signs that a word can have beside it
 }
 
 test "in all of Unicode, no accent that scripts share is a syllable's text, unless it's Urdu's" {
-  urdu = unicode.property_ranges("scx=Arabic") else panic("Arabic is a script")
+  coptic_thousands = '\u{102e0}'  // Unicode files it with Arabic's vowel signs.
+  arabic = unicode.property_ranges("scx=Arabic") else panic("Arabic is a script")
   for sign in every_sign().filter(sign => unicode.script(sign) == :inherited) {
-    is_urdu = urdu.chunks(2).any(range => range[0] <= Int(sign) <= range[1])
-    expect (marks_in("{sign}=") is not none) == is_urdu
+    is_arabic = arabic.chunks(2).any(range => range[0] <= Int(sign) <= range[1])
+    expect (marks_in("{sign}=") is not none) == (is_arabic and sign != coptic_thousands)
   }
 }
