@@ -31,7 +31,13 @@ pub table Mark.can_be(self, length: Length) -> Bool {
   _         | _      => false
 }
 
-pub fn Mark.of_symbol(symbol: Char) -> Mark? { Mark.all.first_where(mark => mark.symbol == symbol) }
+pub fn Mark.of_symbol(symbol: Char) -> Mark? {
+  claim (result == :long) == (symbol == '=')
+  claim (result == :short) == (symbol == '-')
+  claim (result == :flexible) == (symbol == '~')
+
+  Mark.all.first_where(mark => mark.symbol == symbol)
+}
 
 pub fn Length.of_symbol(symbol: Char) -> Length? {
   Length.all.first_where(length => length.symbol == symbol)

@@ -6,9 +6,13 @@ import ./scansion { Miss }
 import ./survey { Finding }
 
 pub fn heading(shared: [Meter]) -> Text {
+  // It ends by naming each of the meters, in order.
+  claim result.bytes.ends_with(shared.flat_map(meter => "  {meter.name}\n".bytes))
+
   if shared.is_empty() { return "No meter fits every line.\n" }
-  names = shared.map(meter => "  {meter.name}\n").join("")
-  "Every line fits {shared.size.with_noun("meter", "meters")}:\n{names}"
+  var text = "Every line fits {shared.size.with_noun("meter", "meters")}:\n"
+  for meter in shared { text.add("  {meter.name}\n") }
+  text
 }
 
 // Writes a paragraph for each of a line's findings.
