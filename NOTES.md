@@ -10,7 +10,11 @@ SPEC.md leaves these open. Each has the answer that the program gives today.
 - **Must all lines use the same substitutions?** No. Each line chooses its own, as in a ghazal.
 - **Does the last syllable of a line count as long, however it's marked?** No. The editor marks it flexible, or the table permits both endings.
 - **Is a word processor's dash a short mark?** No, it's refused. A long dash may stand for `--`, or for a handbook's long syllable.
-- **Is the `u` in `u=` a handbook's short mark?** No. It's a real syllable too, so `u=` is one long syllable, as is any other letter but `x` with a mark.
+- **Is the `u` in `u=` a handbook's short mark?** No. It's a real syllable too, so `u=` is one long syllable, as is any other letter but `x` with a mark. An editor who means `-=` loses a syllable with no warning: `=-== -=-= u= =` fits Khafīf, though `=-== -=-= -= =` fails.
+- **Is the `x` in `x-` the letter خ?** No, it's refused as a handbook's flexible mark, even in `sha= x- s-`. Write `kh-` or `;x-`.
+- **Is `_`, a tatweel or Urdu's full stop beside a letter a short mark?** No, it's text, though each looks like a dash. So `di_le~` is one syllable.
+- **Should a line in Urdu script be laid out from right to left?** No. All its rows run from left to right, as for Roman text.
+- **Are Arabic's ي and Urdu's ی one letter in a name?** No, though they can look the same, so a table can have a name spelled each way.
 
 ## Rules that must always hold
 1. Only a syllable that I marked flexible may change its length.
@@ -35,5 +39,5 @@ SPEC.md leaves these open. Each has the answer that the program gives today.
 - A syllable's text can't have a mark in it, so an izafat is written `di- le~` and not `dil-e~`.
 - A word of a poem can't have a dash or a sign from outside ASCII, such as `–`, `−`, `˜`, `⏑`, `‾` or `×`, since it could be meant as a mark. Quotation marks, the usual punctuation of Urdu and Hindi, and signs of transliteration such as `ʿ` are allowed.
 - A syllable's text needs a letter, a digit, a vowel sign or an apostrophe, so `_=` and `.=` are refused. A tatweel or an accent by itself doesn't count.
-- A word of a poem that has only marks and `x`, with at least one `x`, is refused. Handbooks use `x` for a flexible syllable, and it would otherwise be taken as text.
+- A word of a poem that shows only marks and `x`, with at least one `x`, is refused. Handbooks use `x` for a flexible syllable, and it would otherwise be taken as text.
 - Invisible direction marks are ignored. Control characters other than tabs and LF or CR LF line endings are refused.

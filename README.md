@@ -31,7 +31,7 @@ It exits with 0 if the poem has a meter, 1 if it has none, 2 for a mistake in th
 
 Both are UTF-8. Blank lines, and lines that begin with `#`, are skipped.
 
-**A poem** has one line of verse on each line. The marks are `=` for long, `-` for short and `~` for flexible. Write each syllable, in any script, followed by its mark, with spaces between syllables. Marks with no text can run together, as in `-~== -~-~ =~`. Only those three characters are marks, and a look-alike, such as a word processor's dash, is refused.
+**A poem** has one line of verse on each line. The marks are `=` for long, `-` for short and `~` for flexible. Write each syllable, in any script, followed by its mark, with spaces between syllables. Marks with no text can run together, as in `-~== -~-~ =~`. Only those three characters are marks. A sign that looks like one, such as a word processor's dash, is refused, but a letter is text, so `u=` is one long syllable.
 
 **A table** defines feet and meters, one on each line:
 
@@ -48,25 +48,26 @@ examples/meters.txt has 14 common meters to start from.
 
 ## What's proved
 
-For any table and poem, once they've been read:
+For any table that has a meter and any poem, once they've been read:
 
 - A line's division uses only what its meter permits, and accounts for every syllable, once and in order. Only flexible syllables change length.
 - A line fits a meter whenever any such division exists.
 - When a line doesn't fit, some reading of the meter gets past all the syllables before the one that's reported, and none gets past that one.
-- The meters named for the poem are exactly those that every line fits, once each and in the table's order.
+- The meters named for the poem are exactly those that every line fits, and the heading ends by listing them in the table's order.
 - A line is shown in every meter that it fits. It's then shown failing in each other meter among those that fit the most lines, or if no line fits anything, in those that it follows furthest. Both lists are in the table's order, with no repeats.
-- A line that fits no meter is shown failing. So is a line that alone keeps the poem from having a meter, in each meter that all the other lines fit.
+- A line that fits no meter is shown failing. In a poem of two lines or more, so is a line that alone keeps it from having a meter, in each meter that all the other lines fit.
 - A poem with no meter has a line that's shown failing, and a poem with a meter has none.
 - No results are printed until both files have been accepted. A run that finishes prints the heading, then a paragraph for each of those fits and failures, line by line, and nothing else. Its verdict is that the poem has a meter exactly when one fits every line.
 
 In reading a poem, each `=`, `-` or `~` in a word that's accepted becomes one syllable with that mark, in order.
 
-The proofs are about calls that return. They stop short of the command line, and of the wording of the heading and of each paragraph, so "shown" means that the fit or failure gets a paragraph. src/reading.stet and the top of src/survey.stet define their terms.
+The proofs are about calls that return. They stop short of the command line, and of the wording of the heading's first line and of each paragraph, so "shown" means that the fit or failure gets a paragraph. src/reading.stet and the top of src/survey.stet define their terms.
 
 ## What's only tested
 
 - The rest of reading the two files: splitting them into lines and words, a syllable's text, all of the table's notation, what's refused, and that the first mistake is the one reported.
 - The wording of the heading and the paragraphs. On drawn tables and poems, and for a slip at each syllable of each example meter, the output is read back and compared with a model that lists every form of a meter. That covers each syllable's text and mark, the feet, and a failure's number and brackets.
+- That Urdu text stays above its own lengths. The test uses a model of a screen, and no real terminal.
 - Which division is shown when there are several, and the reason that's given for a failure. Both are compared with that model.
 - The exit code for each verdict and error.
 - That the program finishes without a crash, on damaged and very large input. Indexes and sums that aren't proved safe are checked as it runs.
