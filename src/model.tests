@@ -6,6 +6,7 @@ import ./prosody { Foot, Length, Mark, Slot }
 pub type SmallFoot = List<Length> where it.size <= 3
 pub type SmallSlot = List<SmallFoot> where 1 <= it.size <= 3
 pub type SmallMeter = List<SmallSlot> where it.size <= 4
+pub type SmallLine = List<Mark> where it.size <= 7
 
 pub fn slots_from(meter: SmallMeter) -> List<Slot> {
   meter.map(slot => Slot { feet: slot.map(lengths => Foot { lengths }) })
@@ -29,6 +30,8 @@ pub fn marks_of(text: Str) -> List<Mark> {
     else => Mark.flexible
   })
 }
+
+pub fn line_text(marks: [Mark]) -> Text { marks.map(mark => "{mark.symbol}").join("") }
 
 pub fn foot_text(foot: Foot) -> Text {
   foot.lengths.map(length => if length == :long { "=" } else { "-" }).join("")
@@ -55,12 +58,13 @@ pub fn agreement(pattern: Str, line: Str) -> Int {
   shared
 }
 
+fn matches(pattern: Str, line: Str) -> Bool {
+  pattern.size == line.size and agreement(pattern, line) == line.size
+}
+
 // Returns the form that the line should be divided into, if it has one.
 pub fn division(slots: [Slot], line: Str) -> List<Text>? {
-  forms(slots).first_where(form => {
-    pattern = form.join("")
-    pattern.size == line.size and agreement(pattern, line) == line.size
-  })
+  forms(slots).first_where(form => matches(form.join(""), line))
 }
 
 // Returns how many syllables the best form agrees with, and whether such a form has any more.
@@ -79,4 +83,30 @@ pub fn all_lines(max_size: Int) -> List<Text> {
   }
 
   lines
+}
+
+// Lists all that one change can make of a line.
+fn one_change_from(line: Str) -> List<Text> {
+  var lines = List<Text>()
+  for at in 0..=line.size {
+    (before, rest) = (line[..at], line[at..])
+    lines += ["{before}={rest}", "{before}-{rest}"]
+    if rest.starts_with("=") { lines.push("{before}-{rest[1..]}") }
+    if rest.starts_with("-") { lines.push("{before}={rest[1..]}") }
+    if not rest.is_empty() { lines.push("{before}{rest[1..]}") }
+  }
+
+  lines
+}
+
+// Makes one change after another, in any order, until the line fits.
+pub fn fewest_changes(slots: [Slot], line: Str) -> Int {
+  patterns = forms(slots).map(form => form.join(""))
+  var lines = Set.of([copy line]), count = 0
+  while not lines.any(tried => patterns.any(pattern => matches(pattern, tried))) {
+    lines = Set.of(lines.keys().flat_map(tried => one_change_from(tried)))
+    count += 1
+  }
+
+  count
 }
