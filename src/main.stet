@@ -3,6 +3,7 @@ import cli
 import io
 import system
 import ./meters
+import ./nearest { Nearest }
 import ./poem { Verse }
 import ./prosody { Meter }
 import ./report
@@ -13,6 +14,7 @@ import ./survey
 data Options {
   table_file: cli.File,  // the table of meters
   poem_file: cli.File?,  // the marked poem, which is read from standard input if it's left out
+  mend: Bool,            // if the poem has no meter, show the fewest changes that would give it one
 }
 
 Options is cli.Cli { table_file as "TABLE", poem_file as "POEM" }
@@ -41,7 +43,7 @@ fn load<T: Owned>(file: cli.File?, parse: fn([u8]) -> T fails Mistake) -> T {
 
 fn run(options: Options) -> Exit {
   // Nothing is printed until both files have been read, and then it's about the whole of each.
-  claim never uses Stdout except [print_report]
+  claim never uses Stdout except [print_report, print_mends]
   claim print_report.calls.size <= 1
   claim before print_report(all, shared, likeliest, verses) {
     meters.parse returned all
@@ -61,7 +63,9 @@ fn run(options: Options) -> Exit {
   verses = load(options.poem_file, bytes => poem.parse(bytes))
   shared = survey.shared_meters(all, verses)
   print_report(all, shared, survey.likeliest_meters(all, verses), verses)
-  if shared.is_empty() { :no_meter } else { :meter_found }
+  if not shared.is_empty() { return :meter_found }
+  if options.mend { print_mends(nearest.find(all, verses), verses) }
+  :no_meter
 }
 
 fn print_report(all: [Meter], shared: [Meter], likeliest: [Meter], verses: [Verse]) {
@@ -74,6 +78,15 @@ fn print_report(all: [Meter], shared: [Meter], likeliest: [Meter], verses: [Vers
   io.with_stdout(add => {
     add(report.heading(shared))
     for verse in verses { add(report.section(all, likeliest, verse)) }
+  })
+}
+
+fn print_mends(found: Nearest, verses: [Verse]) {
+  io.with_stdout(add => {
+    add(report.nearest_heading(found))
+    for meter in found.meters {
+      for verse in verses { add(report.mend_section(meter, verse)) }
+    }
   })
 }
 

@@ -81,6 +81,34 @@ test "a slip at any syllable of a real meter reads back as the model says" with 
   check_printout(example_table, all, drawn.every_slip(all[each(0..all.size)]))
 }
 
+test "--mend goes on to the nearest meters, and the changes that each line needs" with scenarios {
+  mends = """
+
+    The poem is 8 changes away from 2 meters:
+      B
+      A
+
+    Line 4 needs 8 changes to fit B.
+
+    Line 2 needs 8 changes to fit A.
+
+    """
+
+  with_tool(() => {
+    write_file("table", "meter B: ==== / ====\nmeter C: =\nmeter A: ---- / ----")
+    write_file("poem", "# a couplet\n==== ====\n\n---- ----")
+    stdout = run_command("table poem").stdout + mends
+    expect run_command("--mend table poem") == CommandResult { exit_code: 1, stdout }
+  })
+}
+
+test "--mend changes nothing for a poem that has a meter, or is refused" with scenarios {
+  input = each("==-\n=~-", "==-\ndil", "")
+  with_tool(() => {
+    expect run_command("--mend table", input: input) == run_command("table", input: input)
+  })
+}
+
 fn refusal(message: Str) -> CommandResult {
   CommandResult { exit_code: 2, stderr: "taqti: {message}\n" }
 }

@@ -1,5 +1,7 @@
 // Writes the results as text.
 import unicode
+import ./distance
+import ./nearest { Nearest }
 import ./poem { Syllable, Verse }
 import ./prosody { Foot, Meter }
 import ./scansion { Miss }
@@ -89,6 +91,20 @@ fn pointed_line(syllables: [Syllable], at: Size) -> Text {
   var words = syllables.map(syllable => written(syllable))
   if at == words.size { words.push("[ ]") } else { words[at] = "[{words[at]}]" }
   words.join(" ")
+}
+
+pub fn nearest_heading(found: Nearest) -> Text {
+  changes = found.changes.with_noun("change")
+  var text = "\nThe poem is {changes} away from {found.meters.size.with_noun("meter")}:\n"
+  for meter in found.meters { text.add("  {meter.name}\n") }
+  text
+}
+
+// Writes a paragraph for a line that doesn't fit the meter, and nothing for one that does.
+pub fn mend_section(meter: Meter, verse: Verse) -> Text {
+  count = distance.fewest_changes(meter.slots, verse.marks())
+  if count == 0 { return "" }
+  "\nLine {verse.line_number} needs {count.with_noun("change")} to fit {meter.name}.\n"
 }
 
 fn written(syllable: Syllable) -> Text { "{kept_in_place(syllable.text)}{syllable.mark.symbol}" }

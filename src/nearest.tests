@@ -1,0 +1,20 @@
+import ./meters
+
+fn nearest_to(table_text: Str, poem_text: Str) -> Text {
+  nearest = find(meters.parse(table_text), poem.parse(poem_text))
+  "{nearest.meters.map(meter => meter.name).join(" ")} by {nearest.changes}"
+}
+
+test "meters that tie are all nearest, in the table's order" {
+  table_text = "meter Far: -----\nmeter B: =-\nmeter Further: ------\nmeter A: =="
+  expect nearest_to(table_text, "==\n=-") == "B A by 1"
+}
+
+test "the nearest meter needn't fit the most lines, or any" {
+  expect nearest_to("meter A: ====\nmeter B: ===-", "====\n--=-\n-==-") == "B by 4"
+}
+
+test "a line that needs many changes counts in full" {
+  table_text = "meter A: ==\nmeter B: ========"
+  expect nearest_to(table_text, "========\n====\n====") == "B by 8"
+}
