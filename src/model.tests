@@ -110,3 +110,41 @@ pub fn fewest_changes(slots: [Slot], line: Str) -> Int {
 
   count
 }
+
+// What a mend does next, as it's read from the start of the line. Mends are listed in this order.
+pub type Step = turn | drop | add_long | add_short | keep
+
+// Lists every way to make just `count` changes to a line, in order, each with the line it makes.
+fn rewritings(line: Str, count: Int) -> List<(List<Step>, Text)> {
+  if count == 0 { return [(List.filled(line.size, Step.keep), copy line)] }
+  var found = List<(List<Step>, Text)>()
+  for step in Step.all {
+    (used, made) = match (step, line.get(0)) {
+      (:turn, some('=')) => (1, "-")
+      (:turn, some('-')) => (1, "=")
+      (:drop, some(_)) => (1, "")
+      (:add_long, _) => (0, "=")
+      (:add_short, _) => (0, "-")
+      (:keep, some(_)) => (1, line[..1])
+      else => continue
+    }
+
+    for (steps, rest) in rewritings(line[used..], if step == :keep { count } else { count - 1 }) {
+      found.push(([step] + steps, "{made}{rest}"))
+    }
+  }
+
+  found
+}
+
+// Lists all of a line's mends in order, or none if it needs over three changes.
+pub fn mends(slots: [Slot], line: Str) -> List<List<Step>> {
+  patterns = Set.of(forms(slots).map(form => form.join("")))
+  for count in 0..=3 {
+    found =
+      rewritings(line, count).filter(((_, made)) => patterns.any(pattern => matches(pattern, made)))
+    if not found.is_empty() { return found.map(((steps, _)) => copy steps) }
+  }
+
+  []
+}

@@ -42,3 +42,11 @@ pub fn Mark.of_symbol(symbol: Char) -> Mark? {
 pub fn Length.of_symbol(symbol: Char) -> Length? {
   Length.all.first_where(length => length.symbol == symbol)
 }
+
+pub type Action = turn | drop | add(Length)
+
+// `at` is the index of a syllable in the line as it was marked. One that's added goes before it.
+pub data Change { at: Size, action: Action }
+
+// The changes that make a line fit a meter, from the start of the line to its end.
+pub type Mend = List<Change>
