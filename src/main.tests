@@ -81,9 +81,23 @@ test "a slip at any syllable of a real meter reads back as the model says" with 
   check_printout(example_table, all, drawn.every_slip(all[each(0..all.size)]))
 }
 
+const two_meters = """
+  meter Khafīf: =-== | --== / -=-= / == | --= / (-)
+  meter Ramal: =-== / =-== / =-== / =-= / (-)
+  """
+
+// Checks what --mend prints after the usual report.
+fn check_mends(table_text: Str, poem_text: Str, mends: Str) {
+  with_tool(() => {
+    write_file("table", table_text)
+    write_file("poem", poem_text)
+    stdout = run_command("table poem").stdout + "\n{mends}"
+    expect run_command("--mend table poem") == CommandResult { exit_code: 1, stdout }
+  })
+}
+
 test "--mend goes on to the nearest meters, and the changes that each line needs" with scenarios {
   mends = """
-
     The poem is 8 changes away from 2 meters:
       B
       A
@@ -94,18 +108,148 @@ test "--mend goes on to the nearest meters, and the changes that each line needs
 
     """
 
-  with_tool(() => {
-    write_file("table", "meter B: ==== / ====\nmeter C: =\nmeter A: ---- / ----")
-    write_file("poem", "# a couplet\n==== ====\n\n---- ----")
-    stdout = run_command("table poem").stdout + mends
-    expect run_command("--mend table poem") == CommandResult { exit_code: 1, stdout }
-  })
+  table_text = "meter B: ==== / ====\nmeter C: =\nmeter A: ---- / ----"
+  check_mends(table_text, "# a couplet\n==== ====\n\n---- ----", mends)
+}
+
+test "each way to mend a slip is shown in its place" with scenarios {
+  mends = """
+    The poem is 1 change away from 1 meter:
+      Khafīf
+
+    Line 2 needs 1 change to fit Khafīf:
+      ā= khi- ris= dar= [add -] kī~ da- vā= kyā= hai~
+      ā= khi- ris= dar= kī~ [add =] da- vā= kyā= hai~
+
+    """
+
+  check_mends(
+    two_meters,
+    "di- le~ nā= dāñ= tu- jhe~ hu- ā~ kyā= hai~\nā= khi- ris= dar= kī~ da- vā= kyā= hai~",
+    mends,
+  )
+}
+
+test "the nearest meter may not be the one that the line is shown failing" with scenarios {
+  mends = """
+    The poem is 1 change away from 1 meter:
+      Khafīf
+
+    Line 1 needs 1 change to fit Khafīf:
+      ā= khi- ris= dar= [add -] kī~ da- vā= kyā= hai~
+      ā= khi- ris= dar= kī~ [add =] da- vā= kyā= hai~
+
+    """
+
+  check_mends(two_meters, "ā= khi- ris= dar= kī~ da- vā= kyā= hai~", mends)
+}
+
+test "the mends are given meter by meter, in the table's order" with scenarios {
+  mends = """
+    The poem is 1 change away from 2 meters:
+      B
+      A
+
+    Line 4 needs 1 change to fit B:
+      - = = [= to -] =
+
+    Line 2 needs 1 change to fit A:
+      - = = [- to =] =
+
+    """
+
+  check_mends(
+    "meter B: -== / -=\nmeter A: -== / ==\nmeter C: =-=- / =-=-",
+    "# a couplet\n-== -=\n\n-== ==",
+    mends,
+  )
+}
+
+test "a line that needs four changes gets no rows, but counts in the total" with scenarios {
+  mends = """
+    The poem is 11 changes away from 1 meter:
+      M
+
+    Line 2 needs 2 changes to fit M:
+      [add =] [add -] = - =
+      = [add -] [add =] - =
+      = - [add =] [add -] =
+      = - = [add -] [add =]
+
+    Line 3 needs 2 changes to fit M:
+      [drop -] = - = - = [drop -] -
+      [drop -] = - = - = - [drop -]
+
+    Line 4 needs 3 changes to fit M:
+      [add =] - [add =] - [add =]
+
+    Line 5 needs 4 changes to fit M.
+
+    """
+
+  check_mends("meter M: =-= / -= / (-)", "=-=-=-\n=-=\n-=-=-=--\n--\n~", mends)
+}
+
+test "ten mends are listed, and then \"and more\"" with scenarios {
+  mends = """
+    The poem is 3 changes away from 1 meter:
+      Nine
+
+    Line 1 needs 1 change to fit Nine:
+      [drop ~] ~ ~ ~ ~ ~ ~ ~ ~ ~
+      ~ [drop ~] ~ ~ ~ ~ ~ ~ ~ ~
+      ~ ~ [drop ~] ~ ~ ~ ~ ~ ~ ~
+      ~ ~ ~ [drop ~] ~ ~ ~ ~ ~ ~
+      ~ ~ ~ ~ [drop ~] ~ ~ ~ ~ ~
+      ~ ~ ~ ~ ~ [drop ~] ~ ~ ~ ~
+      ~ ~ ~ ~ ~ ~ [drop ~] ~ ~ ~
+      ~ ~ ~ ~ ~ ~ ~ [drop ~] ~ ~
+      ~ ~ ~ ~ ~ ~ ~ ~ [drop ~] ~
+      ~ ~ ~ ~ ~ ~ ~ ~ ~ [drop ~]
+
+    Line 2 needs 2 changes to fit Nine:
+      [drop =] [drop =] = = = = = = = = =
+      [drop =] = [drop =] = = = = = = = =
+      [drop =] = = [drop =] = = = = = = =
+      [drop =] = = = [drop =] = = = = = =
+      [drop =] = = = = [drop =] = = = = =
+      [drop =] = = = = = [drop =] = = = =
+      [drop =] = = = = = = [drop =] = = =
+      [drop =] = = = = = = = [drop =] = =
+      [drop =] = = = = = = = = [drop =] =
+      [drop =] = = = = = = = = = [drop =]
+      and more
+
+    """
+
+  check_mends("meter Nine: === / === / ===", "~~~~~~~~~~\n===========", mends)
+}
+
+test "Urdu syllables in a mend stay in their places" with scenarios {
+  mends = """
+    The poem is 1 change away from 1 meter:
+      M
+
+    Line 1 needs 1 change to fit M:
+      \u{200e}ہو\u{200e}- [add =] \u{200e}ا\u{200e}= \u{200e}کہ\u{200e}- \u{200e}ہے\u{200e}=
+      \u{200e}ہو\u{200e}- \u{200e}ا\u{200e}= [\u{200e}کہ\u{200e}- to =] \u{200e}ہے\u{200e}=
+      \u{200e}ہو\u{200e}- \u{200e}ا\u{200e}= [drop \u{200e}کہ\u{200e}-] \u{200e}ہے\u{200e}=
+      \u{200e}ہو\u{200e}- \u{200e}ا\u{200e}= [add =] \u{200e}کہ\u{200e}- \u{200e}ہے\u{200e}=
+      \u{200e}ہو\u{200e}- \u{200e}ا\u{200e}= [add -] \u{200e}کہ\u{200e}- \u{200e}ہے\u{200e}=
+      \u{200e}ہو\u{200e}- \u{200e}ا\u{200e}= \u{200e}کہ\u{200e}- [add -] \u{200e}ہے\u{200e}=
+
+    """
+
+  check_mends("meter M: -= / = | == | =-= | --= / (=)", "ہو- ا= کہ- ہے=", mends)
 }
 
 test "--mend changes nothing for a poem that has a meter, or is refused" with scenarios {
-  input = each("==-\n=~-", "==-\ndil", "")
+  (input, exit_code) =
+    each(("ā= khi- ris= dar= d- kī~ da- vā= kyā= hai~", 0), ("=-== -=-= =\ndil nā=", 2), ("", 2))
   with_tool(() => {
-    expect run_command("--mend table", input: input) == run_command("table", input: input)
+    write_file("table", two_meters)
+    result = run_command("--mend table", input: input)
+    expect result == run_command("table", input: input) and result.exit_code == exit_code
   })
 }
 

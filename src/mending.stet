@@ -57,12 +57,14 @@ fn before_foot(foot: Foot, marks: [Mark], after: Row) -> Row {
 }
 
 fn before_length(length: Length, marks: [Mark], after: Row) -> Row {
-  var row = List.filled_by(after.size, at => starting_with(at, :add(length), after[at]))
+  var row = List.filled(marks.size + 1, List<Mend>())
+  row[marks.size] = starting_with(marks.size, :add(length), after[marks.size])
   for at, mark in reverse marks {
     rest = after[at + 1]
     kept_or_turned = if mark.can_be(length) { rest } else { starting_with(at, :turn, rest) }
     dropped = starting_with(at, :drop, row[at + 1])
-    row[at] = best_of(row[at], best_of(kept_or_turned, dropped))
+    added = starting_with(at, :add(length), after[at])
+    row[at] = best_of(kept_or_turned, best_of(dropped, added))
   }
 
   row

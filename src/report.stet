@@ -1,9 +1,9 @@
 // Writes the results as text.
 import unicode
-import ./distance
+import ./mending
 import ./nearest { Nearest }
 import ./poem { Syllable, Verse }
-import ./prosody { Foot, Meter }
+import ./prosody { Foot, Length, Mend, Meter }
 import ./scansion { Miss }
 import ./survey { Finding }
 
@@ -102,9 +102,35 @@ pub fn nearest_heading(found: Nearest) -> Text {
 
 // Writes a paragraph for a line that doesn't fit the meter, and nothing for one that does.
 pub fn mend_section(meter: Meter, verse: Verse) -> Text {
-  count = distance.fewest_changes(meter.slots, verse.marks())
-  if count == 0 { return "" }
-  "\nLine {verse.line_number} needs {count.with_noun("change")} to fit {meter.name}.\n"
+  suggestion = mending.suggest(meter.slots, verse.marks()) else return ""
+  changes = suggestion.changes.with_noun("change")
+  sentence = "Line {verse.line_number} needs {changes} to fit {meter.name}"
+  if suggestion.mends.is_empty() { return "\n{sentence}.\n" }
+
+  var text = "\n{sentence}:\n"
+  for mend in suggestion.mends { text.add("  {mended_line(verse.syllables, mend)}\n") }
+  if suggestion.has_more { text.add("  and more\n") }
+  text
+}
+
+// Puts each change in its place, in brackets.
+fn mended_line(syllables: [Syllable], mend: Mend) -> Text {
+  var words = syllables.map(syllable => written(syllable))
+
+  // Going backward, an added syllable doesn't move the places that are still to be changed.
+  for change in reverse mend {
+    at = change.at
+    match change.action {
+      :turn => {
+        turned: Length = if syllables[at].mark == :long { :short } else { :long }
+        words[at] = "[{words[at]} to {turned.symbol}]"
+      }
+      :drop => words[at] = "[drop {words[at]}]"
+      :add(length) => words.insert(at, "[add {length.symbol}]")
+    }
+  }
+
+  words.join(" ")
 }
 
 fn written(syllable: Syllable) -> Text { "{kept_in_place(syllable.text)}{syllable.mark.symbol}" }
