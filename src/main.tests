@@ -253,6 +253,27 @@ test "--mend changes nothing for a poem that has a meter, or is refused" with sc
   })
 }
 
+fn check_mends_printout(table_file: [u8], all: [Meter], lines: [drawn.Line]) {
+  with_tool(() => {
+    write_file("table", table_file)
+    write_file("poem", drawn.poem_file(lines))
+    usual = run_command("table poem")
+    result = run_command("--mend table poem")
+    expect result.exit_code == usual.exit_code and result.stderr == ""
+    added = result.stdout.strip_prefix(usual.stdout) else panic("the usual report comes first")
+    expect printout.as_displayed(added.lines()) == printout.expected_mends(all, lines)
+  })
+}
+
+test "--mend adds just what the model says" (input: drawn.Input) with scenarios {
+  check_mends_printout(input.table_file(), input.meters(), input.lines())
+}
+
+test "a slip at any syllable of a real meter is mended as the model says" with scenarios {
+  all = meters.parse(example_table)
+  check_mends_printout(example_table, all, drawn.every_slip(all[each(0..all.size)]))
+}
+
 fn refusal(message: Str) -> CommandResult {
   CommandResult { exit_code: 2, stderr: "taqti: {message}\n" }
 }

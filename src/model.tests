@@ -111,6 +111,25 @@ pub fn fewest_changes(slots: [Slot], line: Str) -> Int {
   count
 }
 
+// The search is too slow for a line that's far from its meter, so this takes the textbook's edit
+// distance to each form.
+pub fn distance_to_forms(slots: [Slot], line: Str) -> Int {
+  forms(slots).map(form => edit_distance(form.join(""), line)).min()
+    else panic("a meter has a form")
+}
+
+fn edit_distance(pattern: Str, line: Str) -> Int {
+  var grid = List.filled_by(pattern.size + 1, i => List.filled_by(line.size + 1, j => i + j))
+  for i in 0..pattern.size {
+    for j in 0..line.size {
+      turns = if line[j] == '~' or line[j] == pattern[i] { 0 } else { 1 }
+      grid[i + 1][j + 1] = min(grid[i][j] + turns, min(grid[i][j + 1], grid[i + 1][j]) + 1)
+    }
+  }
+
+  grid[pattern.size][line.size]
+}
+
 // What a mend does next, as it's read from the start of the line. Mends are listed in this order.
 pub type Step = turn | drop | add_long | add_short | keep
 

@@ -2,7 +2,7 @@
 // Neither calls any of the program's functions.
 import unicode
 import ./drawn { Line }
-import ./model
+import ./model { Step }
 import ./prosody { Meter }
 import ./screen
 
@@ -26,15 +26,19 @@ pub fn read_back(stdout: Str) -> Printout {
   }
 }
 
-fn read_body(lines: [Str]) -> Body {
-  // A screen may turn around a syllable's text or a foot's name, but never a mark or a column.
+// A screen may turn around a syllable's text or a foot's name, but never a mark or a column.
+pub fn as_displayed(lines: [Str]) -> List<Text> {
   for line in lines {
     for stretch in screen.reversed_stretches(line) {
       expect not stretch.chars.any(char => char is '=' | '-' | '~' | '/')
     }
   }
 
-  rows = lines.map(line => line.replace("\u{200e}", ""))
+  lines.map(line => line.replace("\u{200e}", ""))
+}
+
+fn read_body(lines: [Str]) -> Body {
+  rows = as_displayed(lines)
   if rows.size == 1 { read_pointed(rows[0]) } else { read_divided(rows) }
 }
 
@@ -147,4 +151,57 @@ fn expected_miss(meter: Meter, line: Line) -> Paragraph {
     title: "{title}: {reason}",
     body: :pointed(line.words[..at], line.words[at], line.words[at + 1..]),
   }
+}
+
+fn counted(count: Int, noun: Str) -> Text { "{count} {noun}{if count == 1 { "" } else { "s" }}" }
+
+// Returns the rows that --mend should add to the report.
+pub fn expected_mends(meters: [Meter], lines: [Line]) -> List<Text> {
+  if not shared_meters(meters, lines).is_empty() { return [] }
+  fewest = meters.map(meter => total_changes(meter, lines)).min() else panic("a table has a meter")
+  nearest = meters.filter(meter => total_changes(meter, lines) == fewest)
+
+  title = "The poem is {counted(fewest, "change")} away from {counted(nearest.size, "meter")}:"
+  var rows: List<Text> = ["", title]
+  for meter in nearest { rows.push("  {meter.name}") }
+  for meter in nearest {
+    for line in lines {
+      if not fits(meter, line) { rows += expected_mend_paragraph(meter, line) }
+    }
+  }
+
+  rows
+}
+
+fn total_changes(meter: Meter, lines: [Line]) -> Int {
+  lines.sum(line => model.distance_to_forms(meter.slots, line.marks))
+}
+
+fn expected_mend_paragraph(meter: Meter, line: Line) -> List<Text> {
+  count = model.distance_to_forms(meter.slots, line.marks)
+  sentence = "Line {line.number} needs {counted(count, "change")} to fit {meter.name}"
+  if count >= 4 { return ["", "{sentence}."] }
+
+  mends = model.mends(meter.slots, line.marks)
+  var rows: List<Text> = ["", "{sentence}:"]
+  for steps in mends.first_items(10) { rows.push(expected_mend_row(steps, line.words)) }
+  if mends.size > 10 { rows.push("  and more") }
+  rows
+}
+
+fn expected_mend_row(steps: [Step], words: [Text]) -> Text {
+  var row = " ", rest = copy words
+  for step in steps {
+    row.add(match step {
+      :turn if rest[0].ends_with("=") => " [{rest.remove(0)} to -]"
+      :turn => " [{rest.remove(0)} to =]"
+      :drop => " [drop {rest.remove(0)}]"
+      :add_long => " [add =]"
+      :add_short => " [add -]"
+      :keep => " {rest.remove(0)}"
+    })
+  }
+
+  expect rest.is_empty()
+  row
 }
