@@ -62,9 +62,13 @@ fn run(options: Options) -> Exit {
   all = load(options.table_file, bytes => meters.parse(bytes))
   verses = load(options.poem_file, bytes => poem.parse(bytes))
   shared = survey.shared_meters(all, verses)
-  print_report(all, shared, survey.likeliest_meters(all, verses), verses)
+  likeliest = survey.likeliest_meters(all, verses)
+  print_report(all, shared, likeliest, verses)
   if not shared.is_empty() { return :meter_found }
-  if options.mend { print_mends(nearest.find(all, verses), verses) }
+  if options.mend {
+    print_mends(nearest.find(all, verses, likeliest.first() else all[0]), verses)
+  }
+
   :no_meter
 }
 

@@ -43,8 +43,9 @@ fn after_meter(marks: [Mark]) -> Row {
 fn before_slot(slot: Slot, marks: [Mark], after: Row) -> Row {
   var row = List.filled(marks.size + 1, List<Mend>())
   for foot in slot.feet {
-    with_foot = before_foot(foot, marks, after)
-    row = List.filled_by(row.size, at => best_of(row[at], with_foot[at]))
+    for at, mends in take before_foot(foot, marks, after) {
+      row[at] = best_of(replace(edit row[at], []), mends)
+    }
   }
 
   row
@@ -61,6 +62,9 @@ fn before_length(length: Length, marks: [Mark], after: Row) -> Row {
   row[marks.size] = starting_with(marks.size, :add(length), after[marks.size])
   for at, mark in reverse marks {
     rest = after[at + 1]
+
+    // In a long line, nearly every position is too far off to have a mend.
+    if rest.is_empty() and row[at + 1].is_empty() and after[at].is_empty() { continue }
     kept_or_turned = if mark.can_be(length) { rest } else { starting_with(at, :turn, rest) }
     dropped = starting_with(at, :drop, row[at + 1])
     added = starting_with(at, :add(length), after[at])

@@ -6,14 +6,13 @@ import ./prosody { Meter }
 // `meters` is in the table's order, and the poem is `changes` away from each.
 pub data Nearest { meters: List<Meter>, changes: Int }
 
-pub fn find(meters: [Meter], verses: [Verse]) -> Nearest {
-  require not meters.is_empty()
-
-  var nearest = Nearest { meters: [meters[0]], changes: total_changes(meters[0], verses) }
-  for meter in meters[1..] {
-    changes = total_changes(meter, verses)
+// Any of the meters will do for `guess`. The nearer it is, the sooner the others are given up.
+pub fn find(meters: [Meter], verses: [Verse], guess: Meter) -> Nearest {
+  var nearest = Nearest { meters: [], changes: total_changes(guess, verses) }
+  for meter in meters {
+    changes = total_within(meter, verses, nearest.changes) else continue
     if changes < nearest.changes { nearest = Nearest { meters: [], changes } }
-    if changes == nearest.changes { nearest.meters.push(meter) }
+    nearest.meters.push(meter)
   }
 
   nearest
@@ -21,4 +20,15 @@ pub fn find(meters: [Meter], verses: [Verse]) -> Nearest {
 
 fn total_changes(meter: Meter, verses: [Verse]) -> Int {
   verses.sum(verse => distance.fewest_changes(meter.slots, verse.marks()))
+}
+
+// Returns none as soon as the total is over the limit.
+fn total_within(meter: Meter, verses: [Verse], limit: Int) -> Int? {
+  var total = 0
+  for verse in verses {
+    total += distance.fewest_changes(meter.slots, verse.marks())
+    if total > limit { return none }
+  }
+
+  total
 }

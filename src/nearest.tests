@@ -1,7 +1,9 @@
 import ./meters
 
+// This tries each meter as the guess.
 fn nearest_to(table_text: Str, poem_text: Str) -> Text {
-  nearest = find(meters.parse(table_text), poem.parse(poem_text))
+  all = meters.parse(table_text)
+  nearest = find(all, poem.parse(poem_text), all[each(0..all.size)])
   "{nearest.meters.map(meter => meter.name).join(" ")} by {nearest.changes}"
 }
 
