@@ -6,7 +6,7 @@ Fits the marked lines of an Urdu poem to a table of meters, and names every mete
 
     stet release -o out/taqti
 
-The command is `taqti TABLE [POEM]`. With no POEM, it reads standard input.
+The command is `taqti [--mend] TABLE [POEM]`. With no POEM, it reads standard input.
 
     $ out/taqti examples/meters.txt examples/ghalib.txt | head -7
     Every line fits 1 meter:
@@ -26,6 +26,30 @@ The rows are the line as you marked it, the lengths as the meter reads them, and
       = - = = - = - = = = [=]
 
 It exits with 0 if the poem has a meter, 1 if it has none, 2 for a mistake in the input, and 3 if output was lost.
+
+## Mending a poem
+
+The syllable that fails often isn't where you slipped. With `--mend`, a poem that has no meter gets the usual report, and then the smallest ways to give it one. They're only suggestions, so the report and the exit code stay the same.
+
+    $ echo 'ā= khi- ris= dar= kī~ da- vā= kyā= hai~' | out/taqti --mend examples/meters.txt | tail -6
+    The poem is 1 change away from 1 meter:
+      Khafīf musaddas makhbūn
+
+    Line 1 needs 1 change to fit Khafīf musaddas makhbūn:
+      ā= khi- ris= dar= [add -] kī~ da- vā= kyā= hai~
+      ā= khi- ris= dar= kī~ [add =] da- vā= kyā= hai~
+
+Each of these is one change. Reading a flexible syllable either way is free, as are the table's substitutions and extras.
+
+| Change | Meaning |
+|-|-|
+| `[dar= to -]`, `[da- to =]` | Turn a long syllable short, or a short one long. |
+| `[drop dar=]` | Drop a syllable. |
+| `[add =]`, `[add -]` | Add a long or a short syllable here. |
+
+The nearest meters are those that need the fewest changes over the whole poem, and they may differ from the meters in the usual report. For each of them, every line that doesn't fit gets a paragraph. Each row is a mend, which is one way to make the line fit with the fewest changes, so choose one row and make all of its changes.
+
+Where two mends first differ, a turn comes first, then a drop, an added long, an added short, and last a syllable left as it is. The first ten are listed, and then `and more` if there are others. A line that needs four changes or more gets only their number.
 
 ## The files
 

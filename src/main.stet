@@ -11,6 +11,11 @@ import ./source { Mistake }
 import ./survey
 
 // Fits a poem's marked lines to a table of meters, and finds the meters that they all share.
+//
+// With --mend, a poem that has no meter is then shown its nearest meters, and each line's smallest
+// mends, which turn, drop or add syllables. For example, in the meter =-=, the line "dil= hai="
+// gets the mend "dil= [add -] hai=".
+//
 data Options {
   table_file: cli.File,  // the table of meters
   poem_file: cli.File?,  // the marked poem, which is read from standard input if it's left out

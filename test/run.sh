@@ -35,7 +35,15 @@ expect_text err 'no such file or folder'
 if [ -w /dev/full ]; then
   expect_exit 3 sh -c '"$PROGRAM" table poem > /dev/full'
   expect_text err 'the output is incomplete'
+  expect_exit 3 sh -c 'echo = | "$PROGRAM" --mend table > /dev/full'
 fi
 
 expect_exit 0 "$PROGRAM" --help
 expect_text out usage
+expect_text out --mend
+expect_text out 'dil= [add -] hai='
+
+# The help's example is true.
+echo 'meter A: =-=' > table
+echo 'dil= hai=' | expect_exit 1 "$PROGRAM" --mend table
+expect_text out '  dil= [add -] hai='
