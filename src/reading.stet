@@ -1,6 +1,6 @@
 // What it means to read a line in a meter. The claims are stated in these terms, which call none
 // of the matcher's code.
-import ./prosody { Foot, Length, Mark, Slot }
+import ./prosody { Change, Foot, Length, Mark, Slot }
 
 // The lengths of some feet, one after another.
 pub spec fn pattern(feet: [Foot]) -> [Length] { feet.flat_map(foot => foot.lengths) }
@@ -40,4 +40,56 @@ pub spec fn gets_past(slots: [Slot], marks: [Mark], count: Int) -> Bool {
   any feet: List<Foot> {
     is_permitted(slots, feet) and follows(marks, pattern(feet), count)
   }
+}
+
+// The changes are in order, from position `at` to the end of the line. None turns a flexible
+// syllable, or one that isn't there.
+pub spec fn can_make(changes: [Change], marks: [Mark], at: Int) -> Bool {
+  claim if result {
+    0 <= at <= marks.size and (changes.is_empty() or changes[0].at >= at)
+  }
+
+  decreases (changes.size, marks.size - at)
+
+  if not 0 <= at <= marks.size { return false }
+  change = changes.first() else return true
+  if change.at != at { return can_make(changes, marks, at + 1) }
+  match change.action {
+    :turn => can_make(changes[1..], marks, at + 1) and marks[at] != :flexible
+    :drop => can_make(changes[1..], marks, at + 1)
+    :add(_) => can_make(changes[1..], marks, at)
+  }
+}
+
+// What the changes make of the line, from position `at` to its end.
+pub spec fn changed(changes: [Change], marks: [Mark], at: Int) -> [Mark] {
+  decreases (changes.size, marks.size - at)
+
+  if not 0 <= at <= marks.size { return [] }
+  change = changes.first() else return marks[at..]
+  if change.at == at and change.action is :add(length) {
+    return [if length == :long { Mark.long } else { Mark.short }] + changed(changes[1..], marks, at)
+  }
+
+  if at == marks.size { return [] }
+  if change.at != at { return [marks[at]] + changed(changes, marks, at + 1) }
+  if change.action == :drop { return changed(changes[1..], marks, at + 1) }
+  [if marks[at] == :long { Mark.short } else { Mark.long }] + changed(changes[1..], marks, at + 1)
+}
+
+pub spec fn makes_fit(changes: [Change], slots: [Slot], marks: [Mark]) -> Bool {
+  can_make(changes, marks, 0) and fits(slots, changed(changes, marks, 0))
+}
+
+// A list of changes that can be of any length.
+pub spec data Changes { list: List<Change> }
+
+// The line can be made to fit with this many changes, and can't with fewer.
+pub spec fn needs(slots: [Slot], marks: [Mark], count: Int) -> Bool {
+  (any changes: Changes {
+    makes_fit(changes.list, slots, marks) and changes.list.size == count
+  })
+    and every changes: Changes {
+      if makes_fit(changes.list, slots, marks) { changes.list.size >= count }
+    }
 }

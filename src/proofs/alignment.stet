@@ -1,0 +1,141 @@
+// Why changes can be matched with a meter a syllable at a time, as `distance` and `mending` do.
+import ../prosody { Action, Change, Foot, Length, Mark, Slot }
+import ../reading { can_make, changed, fits, follows, is_division, makes_fit, pattern, respects }
+
+pub spec fn opens_with(changes: [Change], at: Int, action: Action) -> Bool {
+  changes.size > 0 and changes[0].at == at and changes[0].action == action
+}
+
+// The changes make the line, from position `at`, fit these lengths and then these slots.
+pub spec fn aligns(
+  changes: [Change],
+  lengths: [Length],
+  slots: [Slot],
+  marks: [Mark],
+  at: Int,
+) -> Bool {
+  decreases (slots.size, lengths.size, marks.size - at)
+
+  if not 0 <= at <= marks.size { return false }
+  if lengths.is_empty() and not slots.is_empty() {
+    return any foot in slots[0].feet { aligns(changes, foot.lengths, slots[1..], marks, at) }
+  }
+
+  if opens_with(changes, at, :drop) { return aligns(changes[1..], lengths, slots, marks, at + 1) }
+  length = lengths.first() else return changes.is_empty() and at == marks.size
+  if opens_with(changes, at, :add(length)) {
+    return aligns(changes[1..], lengths[1..], slots, marks, at)
+  }
+
+  if at == marks.size { return false }
+  if respects(marks[at], length) { return aligns(changes, lengths[1..], slots, marks, at + 1) }
+  opens_with(changes, at, :turn) and aligns(changes[1..], lengths[1..], slots, marks, at + 1)
+}
+
+pub proof fn aligns_if_makes_fit(changes: [Change], slots: [Slot], marks: [Mark]) {
+  require slots.size <= 1 << 48
+  claim aligns(changes, [], slots, marks, 0) == makes_fit(changes, slots, marks)
+
+  aligns_if_rest_fits(changes, [], slots, marks, 0)
+}
+
+// The line fits these lengths and then these slots.
+spec fn fits_after(lengths: [Length], slots: [Slot], line: [Mark]) -> Bool {
+  opaque
+  follows(line, lengths, lengths.size) and fits(slots, line[lengths.size..])
+}
+
+proof fn fits_no_lengths(slots: [Slot], line: [Mark]) {
+  claim fits_after([], slots, line) == fits(slots, line)
+  claim if slots.is_empty() { fits(slots, line) == line.is_empty() }
+
+  prove if slots.is_empty() and line.is_empty() { is_division(slots, line, []) }
+}
+
+proof fn fits_first_length(lengths: [Length], slots: [Slot], line: [Mark]) {
+  require not lengths.is_empty()
+  claim fits_after(lengths, slots, line)
+    == (line.size > 0
+      and respects(line[0], lengths[0])
+      and fits_after(lengths[1..], slots, line[1..]))
+
+  if line.size >= lengths.size {
+    prove line[1..][lengths.size - 1..] == line[lengths.size..]
+    prove follows(line, lengths, lengths.size)
+      == (respects(line[0], lengths[0]) and follows(line[1..], lengths[1..], lengths.size - 1))
+  }
+}
+
+proof fn divides_first_slot(slots: [Slot], line: [Mark], foot: Foot, feet: [Foot]) {
+  require not slots.is_empty()
+  claim is_division(slots, line, [foot] + feet)
+    == (slots[0].feet.has(foot)
+      and follows(line, foot.lengths, foot.lengths.size)
+      and is_division(slots[1..], line[foot.lengths.size..], feet))
+
+  prove pattern([foot] + feet) == foot.lengths + pattern(feet)
+}
+
+proof fn fits_first_slot(slots: [Slot], line: [Mark]) {
+  require 0 < slots.size <= 1 << 48
+  claim fits(slots, line)
+    == any foot in slots[0].feet { fits_after(foot.lengths, slots[1..], line) }
+
+  prove every feet: List<Foot> {
+    if is_division(slots, line, feet) {
+      slots[0].feet.has(feet[0]) and fits_after(feet[0].lengths, slots[1..], line)
+    }
+  } by {
+    prove feet == [feet[0]] + feet[1..]
+    divides_first_slot(slots, line, feet[0], feet[1..])
+  }
+
+  prove every foot in slots[0].feet {
+    if fits_after(foot.lengths, slots[1..], line) { fits(slots, line) }
+  } by {
+    prove every feet: List<Foot> {
+      if is_division(slots[1..], line[foot.lengths.size..], feet) { fits(slots, line) }
+    } by {
+      divides_first_slot(slots, line, foot, feet)
+    }
+  }
+}
+
+proof fn aligns_if_rest_fits(
+  changes: [Change],
+  lengths: [Length],
+  slots: [Slot],
+  marks: [Mark],
+  at: Int,
+) {
+  require slots.size <= 1 << 48
+  claim aligns(changes, lengths, slots, marks, at)
+    == (can_make(changes, marks, at) and fits_after(lengths, slots, changed(changes, marks, at)))
+  decreases (slots.size, lengths.size, marks.size - at)
+
+  if not 0 <= at <= marks.size { return }
+  line = changed(changes, marks, at)
+  if lengths.is_empty() and not slots.is_empty() {
+    fits_no_lengths(slots, line)
+    fits_first_slot(slots, line)
+    prove every foot in slots[0].feet {
+      aligns(changes, foot.lengths, slots[1..], marks, at)
+        == (can_make(changes, marks, at) and fits_after(foot.lengths, slots[1..], line))
+    } by {
+      aligns_if_rest_fits(changes, foot.lengths, slots[1..], marks, at)
+    }
+  } else if opens_with(changes, at, :drop) {
+    aligns_if_rest_fits(changes[1..], lengths, slots, marks, at + 1)
+  } else if lengths.is_empty() {
+    fits_no_lengths(slots, line)
+  } else {
+    fits_first_length(lengths, slots, line)
+    if changes.size > 0 and changes[0].at == at {
+      next = if changes[0].action == :turn { at + 1 } else { at }
+      aligns_if_rest_fits(changes[1..], lengths[1..], slots, marks, next)
+      aligns_if_rest_fits(changes, lengths[1..], slots, marks, at + 1)
+    } else {
+      aligns_if_rest_fits(changes, lengths[1..], slots, marks, at + 1)
+    }
+  }
+}
