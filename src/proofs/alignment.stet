@@ -14,6 +14,10 @@ pub spec fn aligns(
   marks: [Mark],
   at: Int,
 ) -> Bool {
+  claim if result {
+    0 <= at <= marks.size and (changes.is_empty() or changes[0].at >= at)
+  }
+
   decreases (slots.size, lengths.size, marks.size - at)
 
   if not 0 <= at <= marks.size { return false }
