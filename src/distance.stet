@@ -10,10 +10,11 @@ import ./scansion
 part proofs/distance
 
 pub fn fewest_changes(slots: [Slot], marks: [Mark]) -> Int {
-  claim needs(slots, marks, result)
+  claim needs(slots, marks, result) and result == reading.changes_needed(slots, marks)
   claim result >= 0 and (result == 0) == reading.fits(slots, marks)
 
   proof needs_none_if_fits(slots, marks)
+  proof is_changes_needed(slots, marks, 0)
 
   // Most lines fit, and a scan finds that out much sooner.
   if scansion.scan(slots, marks) is :fits(_) { return 0 }
@@ -32,6 +33,7 @@ pub fn fewest_changes(slots: [Slot], marks: [Mark]) -> Int {
   }
 
   proof least_is_needed(counts[0], slots, marks)
+  proof is_changes_needed(slots, marks, counts[0])
   counts[0]
 }
 

@@ -64,6 +64,18 @@ fn run(options: Options) -> Exit {
     }
   }
 
+  // Mends follow the whole report, and only when they're asked for and the poem has no meter.
+  claim print_mends.calls.size <= 1
+  claim if succeeds {
+    (print_mends returned _) == (options.mend and result == :no_meter)
+  }
+
+  claim before print_mends(found, verses) {
+    any print_report(all, _, _, reported) returned _ {
+      verses == reported and nearest.is_nearest(found, all, verses)
+    }
+  }
+
   all = load(options.table_file, bytes => meters.parse(bytes))
   verses = load(options.poem_file, bytes => poem.parse(bytes))
   shared = survey.shared_meters(all, verses)
@@ -91,12 +103,23 @@ fn print_report(all: [Meter], shared: [Meter], likeliest: [Meter], verses: [Vers
 }
 
 fn print_mends(found: Nearest, verses: [Verse]) {
-  io.with_stdout(add => {
-    add(report.nearest_heading(found))
-    for meter in found.meters {
-      for verse in verses { add(report.mend_section(meter, verse)) }
-    }
-  })
+  claim if succeeds {
+    io.printed()
+      == report.nearest_heading(found).bytes + found.meters.flat_map(
+        meter => verses.flat_map(verse => report.mend_section(meter, verse).bytes)
+      )
+  }
+
+  io.with_stdout(add => add(report.nearest_heading(found)))
+  for meter in found.meters { print_mends_for(meter, verses) }
+}
+
+fn print_mends_for(meter: Meter, verses: [Verse]) {
+  claim if succeeds {
+    io.printed() == verses.flat_map(verse => report.mend_section(meter, verse).bytes)
+  }
+
+  io.with_stdout(add => for verse in verses { add(report.mend_section(meter, verse)) })
 }
 
 fn report_error(exit: Exit, message: Str) -> u8 {

@@ -93,3 +93,10 @@ pub spec fn needs(slots: [Slot], marks: [Mark], count: Int) -> Bool {
       if makes_fit(changes.list, slots, marks) { changes.list.size >= count }
     }
 }
+
+// The same as a number. Only a meter with no form at all has none, and no table has such a meter.
+pub spec fn changes_needed(slots: [Slot], marks: [Mark]) -> Int {
+  claim result >= 0
+
+  range_list(0, 1 << 63).first_where(count => needs(slots, marks, count)) else 0
+}

@@ -94,6 +94,9 @@ fn pointed_line(syllables: [Syllable], at: Size) -> Text {
 }
 
 pub fn nearest_heading(found: Nearest) -> Text {
+  // It ends by naming each of the meters, in order.
+  claim result.bytes.ends_with(found.meters.flat_map(meter => "  {meter.name}\n".bytes))
+
   changes = found.changes.with_noun("change")
   var text = "\nThe poem is {changes} away from {found.meters.size.with_noun("meter")}:\n"
   for meter in found.meters { text.add("  {meter.name}\n") }

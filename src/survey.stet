@@ -9,7 +9,7 @@ part proofs/promises, proofs/survey
 // How one line fares in one meter.
 pub data Finding { meter_name: Text, scansion: Scansion }
 
-spec fn marks_of(verse: Verse) -> [Mark] { verse.syllables.map(syllable => syllable.mark) }
+pub spec fn marks_of(verse: Verse) -> [Mark] { verse.syllables.map(syllable => syllable.mark) }
 
 spec fn verse_fits(meter: Meter, verse: Verse) -> Bool {
   reading.fits(meter.slots, marks_of(verse))

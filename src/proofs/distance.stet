@@ -189,3 +189,17 @@ proof fn needs_none_if_fits(slots: [Slot], marks: [Mark]) {
 
   prove makes_fit(Changes { list: [] }.list, slots, marks) == reading.fits(slots, marks)
 }
+
+proof fn needs_one_count(slots: [Slot], marks: [Mark], count: Int, other: Int) {
+  claim if needs(slots, marks, count) and needs(slots, marks, other) { count == other }
+}
+
+proof fn is_changes_needed(slots: [Slot], marks: [Mark], count: Int) {
+  require count < 1 << 63
+  claim if needs(slots, marks, count) { count == reading.changes_needed(slots, marks) }
+
+  if needs(slots, marks, count) {
+    prove range_list(0, 1 << 63)[count] == count
+    needs_one_count(slots, marks, count, reading.changes_needed(slots, marks))
+  }
+}
