@@ -1,6 +1,6 @@
 // What it means to read a line in a meter. The claims are stated in these terms, which call none
 // of the matcher's code.
-import ./prosody { Change, Foot, Length, Mark, Slot }
+import ./prosody { Action, Change, Foot, Length, Mark, Slot }
 
 // The lengths of some feet, one after another.
 pub spec fn pattern(feet: [Foot]) -> [Length] { feet.flat_map(foot => foot.lengths) }
@@ -99,4 +99,24 @@ pub spec fn changes_needed(slots: [Slot], marks: [Mark]) -> Int {
   claim result >= 0
 
   range_list(0, 1 << 63).first_where(count => needs(slots, marks, count)) else 0
+}
+
+// Where two mends first differ, the one with a change there comes first. If both have one, they go
+// by `action_comes_before`.
+pub spec fn comes_before(mend: [Change], other: [Change]) -> Bool {
+  if mend.is_empty() or other.is_empty() { return false }
+  if mend[0].at != other[0].at { return mend[0].at < other[0].at }
+  if mend[0].action != other[0].action {
+    return action_comes_before(mend[0].action, other[0].action)
+  }
+
+  comes_before(mend[1..], other[1..])
+}
+
+spec fn action_comes_before(action: Action, other: Action) -> Bool {
+  match action {
+    :turn => other is not :turn
+    :drop => other is :add(_)
+    :add(length) => length == :long and other is :add(:short)
+  }
 }

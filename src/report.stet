@@ -4,6 +4,7 @@ import ./mending
 import ./nearest { Nearest }
 import ./poem { Syllable, Verse }
 import ./prosody { Foot, Length, Mend, Meter }
+import ./reading
 import ./scansion { Miss }
 import ./survey { Finding }
 
@@ -105,6 +106,8 @@ pub fn nearest_heading(found: Nearest) -> Text {
 
 // Writes a paragraph for a line that doesn't fit the meter, and nothing for one that does.
 pub fn mend_section(meter: Meter, verse: Verse) -> Text {
+  claim result.is_empty() == reading.fits(meter.slots, survey.marks_of(verse))
+
   suggestion = mending.suggest(meter.slots, verse.marks()) else return ""
   changes = suggestion.changes.with_noun("change")
   sentence = "Line {verse.line_number} needs {changes} to fit {meter.name}"
