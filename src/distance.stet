@@ -26,14 +26,13 @@ pub fn fewest_changes(slots: [Slot], marks: [Mark]) -> Int {
   }
 
   for index, slot in reverse slots {
+    // Each count is the fewest changes that fit the rest of the line to the slots done so far.
     invariant are_least(counts, [], slots[index..], marks)
 
     counts = before_slot(slot, marks, counts, proof_only(slots[index + 1..]))
-    prove [slot] + slots[index + 1..] == slots[index..]
   }
 
   proof least_is_needed(counts[0], slots, marks)
-  proof is_changes_needed(slots, marks, counts[0])
   counts[0]
 }
 
@@ -53,10 +52,6 @@ fn before_slot(slot: Slot, marks: [Mark], after: [Int], later: ProofOnly<List<Sl
     counts = List.filled_by(counts.size, at => min(counts[at], with_foot[at]))
   }
 
-  prove every at, count in counts { is_least(count, [], [slot] + later, marks, at) } by {
-    least_in_slot(count, slot, later, marks, at)
-  }
-
   counts
 }
 
@@ -66,8 +61,6 @@ fn before_foot(foot: Foot, marks: [Mark], after: [Int], later: ProofOnly<List<Sl
 
   var counts = copy after
   for index, length in reverse foot.lengths {
-    invariant are_least(counts, foot.lengths[index..], later, marks)
-
     spec before = counts
     counts = before_length(length, marks, counts)
     proof least_before_length(counts, before, foot.lengths[index..], later, marks, 0)
@@ -82,9 +75,6 @@ fn before_length(length: Length, marks: [Mark], after: [Int]) -> List<Int> {
 
   var counts = after.map(count => count + 1)  // The length can be added anywhere.
   for at, mark in reverse marks {
-    invariant is_step(counts, after, length, marks, at)
-    invariant every left in 0..at { counts[left] == after[left] + 1 }
-
     kept_or_turned = after[at + 1] + if mark.can_be(length) { 0 } else { 1 }
     dropped = counts[at + 1] + 1
     counts[at] = min(counts[at], min(kept_or_turned, dropped))

@@ -73,10 +73,10 @@ fn first_mends(slots: [Slot], marks: [Mark]) -> List<Mend> {
 
   var row = after_meter(marks)
   for index, slot in reverse slots {
+    // Each position has the first mends that fit the rest of the line to the slots done so far.
     invariant are_kept(row, [], slots[index..], marks, 0)
 
     row = before_slot(slot, marks, row, proof_only(slots[index + 1..]))
-    prove [slot] + slots[index + 1..] == slots[index..]
   }
 
   row[0]
@@ -92,7 +92,6 @@ fn after_meter(marks: [Mark]) -> Row {
     invariant are_kept(row, [], [], marks, at)
 
     row[at] = starting_with(at, :drop, row[at + 1])
-    proof kept_after_meter(row[at], row[at + 1], marks, at)
   }
 
   row
@@ -105,14 +104,9 @@ fn before_slot(slot: Slot, marks: [Mark], after: Row, later: ProofOnly<List<Slot
 
   var row = List.filled(marks.size + 1, List<Mend>())
   for choice, foot in slot.feet {
-    invariant row.size == marks.size + 1
     invariant every at, mends in row { is_kept_among(mends, slot.feet[..choice], later, marks, at) }
 
     row = best_of_rows(row, before_foot(foot, marks, after, later))
-  }
-
-  prove every at, mends in row { is_kept(mends, [], [slot] + later, marks, at) } by {
-    kept_in_slot(mends, slot, later, marks, at)
   }
 
   row
@@ -124,8 +118,6 @@ fn before_foot(foot: Foot, marks: [Mark], after: Row, later: ProofOnly<List<Slot
 
   var row = copy after
   for index, length in reverse foot.lengths {
-    invariant are_kept(row, foot.lengths[index..], later, marks, 0)
-
     spec before = row
     row = before_length(length, marks, row)
     proof kept_before_length(row, before, foot.lengths[index..], later, marks, 0)
@@ -141,8 +133,6 @@ fn before_length(length: Length, marks: [Mark], after: Row) -> Row {
   var row = List.filled(marks.size + 1, List<Mend>())
   row[marks.size] = starting_with(marks.size, :add(length), after[marks.size])
   for at, mark in reverse marks {
-    invariant is_step(row, after, length, marks, at) and is_tidy(row[at])
-
     row[at] = at_syllable(at, mark, length, row[at + 1], after[at], after[at + 1])
   }
 
@@ -181,9 +171,7 @@ fn starting_with(at: Size, action: Action, mends: [Mend]) -> List<Mend> {
   claim extends(result, at, action, mends)
 
   if mends.is_empty() or mends[0].size == max_changes { return [] }
-  longer = mends.map(mend => [Change { at, action }] + mend)
-  proof extends_each(longer, at, action, mends)
-  longer
+  mends.map(mend => [Change { at, action }] + mend)
 }
 
 fn best_of_rows(take these: Row, take those: Row) -> Row {
@@ -192,14 +180,7 @@ fn best_of_rows(take these: Row, take those: Row) -> Row {
   claim result.size == old these.size
   claim every at, mends in result { combines(mends, (old these)[at], (old those)[at]) }
 
-  for at, mends in take those {
-    invariant these.size == old these.size
-    invariant every done in 0..at { combines(these[done], (old these)[done], (old those)[done]) }
-    invariant every left in at..these.size { these[left] == (old these)[left] }
-
-    these[at] = best_of(replace(edit these[at], []), mends)
-  }
-
+  for at, mends in take those { these[at] = best_of(replace(edit these[at], []), mends) }
   these
 }
 
@@ -218,15 +199,8 @@ fn merged(these: [Mend], those: [Mend], room: Size) -> List<Mend> {
   proved require are_in_order(these), are_in_order(those), are_comparable(these, those)
   claim is_merge(result, these, those, room)
 
-  if room == 0 or those.is_empty() {
-    proof merges_first_items(these, those, room)
-    return these.first_items(room)
-  }
-
-  if these.is_empty() {
-    proof merges_first_items(those, these, room)
-    return those.first_items(room)
-  }
+  if room == 0 or those.is_empty() { return these.first_items(room) }
+  if these.is_empty() { return those.first_items(room) }
 
   proof one_comes_before(these[0], those[0])
   first = if is_before(those[0], these[0]) { those[0] } else { these[0] }

@@ -49,35 +49,12 @@ spec fn fits_after(lengths: [Length], slots: [Slot], line: [Mark]) -> Bool {
   follows(line, lengths, lengths.size) and fits(slots, line[lengths.size..])
 }
 
-proof fn fits_no_lengths(slots: [Slot], line: [Mark]) {
-  claim fits_after([], slots, line) == fits(slots, line)
-  claim if slots.is_empty() { fits(slots, line) == line.is_empty() }
-
-  prove if slots.is_empty() and line.is_empty() { is_division(slots, line, []) }
-}
-
-proof fn fits_first_length(lengths: [Length], slots: [Slot], line: [Mark]) {
-  require not lengths.is_empty()
-  claim fits_after(lengths, slots, line)
-    == (line.size > 0
-      and respects(line[0], lengths[0])
-      and fits_after(lengths[1..], slots, line[1..]))
-
-  if line.size >= lengths.size {
-    prove line[1..][lengths.size - 1..] == line[lengths.size..]
-    prove follows(line, lengths, lengths.size)
-      == (respects(line[0], lengths[0]) and follows(line[1..], lengths[1..], lengths.size - 1))
-  }
-}
-
 proof fn divides_first_slot(slots: [Slot], line: [Mark], foot: Foot, feet: [Foot]) {
   require not slots.is_empty()
   claim is_division(slots, line, [foot] + feet)
     == (slots[0].feet.has(foot)
       and follows(line, foot.lengths, foot.lengths.size)
       and is_division(slots[1..], line[foot.lengths.size..], feet))
-
-  prove pattern([foot] + feet) == foot.lengths + pattern(feet)
 }
 
 proof fn fits_first_slot(slots: [Slot], line: [Mark]) {
@@ -91,7 +68,6 @@ proof fn fits_first_slot(slots: [Slot], line: [Mark]) {
     }
   } by {
     prove feet == [feet[0]] + feet[1..]
-    divides_first_slot(slots, line, feet[0], feet[1..])
   }
 
   prove every foot in slots[0].feet {
@@ -120,7 +96,6 @@ proof fn aligns_if_rest_fits(
   if not 0 <= at <= marks.size { return }
   line = changed(changes, marks, at)
   if lengths.is_empty() and not slots.is_empty() {
-    fits_no_lengths(slots, line)
     fits_first_slot(slots, line)
     prove every foot in slots[0].feet {
       aligns(changes, foot.lengths, slots[1..], marks, at)
@@ -130,16 +105,12 @@ proof fn aligns_if_rest_fits(
     }
   } else if opens_with(changes, at, :drop) {
     aligns_if_rest_fits(changes[1..], lengths, slots, marks, at + 1)
-  } else if lengths.is_empty() {
-    fits_no_lengths(slots, line)
-  } else {
-    fits_first_length(lengths, slots, line)
+  } else if not lengths.is_empty() {
     if changes.size > 0 and changes[0].at == at {
       next = if changes[0].action == :turn { at + 1 } else { at }
       aligns_if_rest_fits(changes[1..], lengths[1..], slots, marks, next)
-      aligns_if_rest_fits(changes, lengths[1..], slots, marks, at + 1)
-    } else {
-      aligns_if_rest_fits(changes, lengths[1..], slots, marks, at + 1)
     }
+
+    aligns_if_rest_fits(changes, lengths[1..], slots, marks, at + 1)
   }
 }

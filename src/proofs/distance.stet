@@ -93,8 +93,6 @@ proof fn can_open_with(
     if aligns([Change { at, action }] + rest.list, lengths, slots, marks, at) {
       can_do_with(rest.list.size + 1, lengths, slots, marks, at)
     }
-  } by {
-    is_example(Changes { list: [Change { at, action }] + rest.list }, lengths, slots, marks, at)
   }
 }
 
@@ -134,42 +132,6 @@ proof fn least_before_length(
     least_before_length(counts, after, lengths, slots, marks, at + 1)
     can_open_with(:drop, counts[at + 1], lengths, slots, marks, at)
     can_open_with(:turn, after[at + 1], lengths, slots, marks, at)
-    if respects(marks[at], lengths[0]) {
-      prove every changes: Changes {
-        if aligns(changes.list, lengths[1..], slots, marks, at + 1) {
-          aligns(changes.list, lengths, slots, marks, at)
-        }
-      }
-    }
-  }
-
-  prove can_do_with(counts[at], lengths, slots, marks, at)
-  prove every changes: Changes {
-    if aligns(changes.list, lengths, slots, marks, at) { changes.list.size >= counts[at] }
-  } by {
-    if at < marks.size {
-      is_no_shorter(changes, after[at + 1], lengths[1..], slots, marks, at + 1)
-    }
-
-    if changes.list.size > 0 {
-      rest = Changes { list: changes.list[1..] }
-      is_no_shorter(rest, after[at], lengths[1..], slots, marks, at)
-      if at < marks.size {
-        is_no_shorter(rest, after[at + 1], lengths[1..], slots, marks, at + 1)
-        is_no_shorter(rest, counts[at + 1], lengths, slots, marks, at + 1)
-      }
-    }
-  }
-}
-
-proof fn least_in_slot(count: Int, slot: Slot, later: [Slot], marks: [Mark], at: Int) {
-  require is_least_among(count, slot.feet, later, marks, at)
-  claim is_least(count, [], [slot] + later, marks, at)
-
-  prove ([slot] + later)[1..] == later
-  prove every changes: Changes {
-    aligns(changes.list, [], [slot] + later, marks, at)
-      == any foot in slot.feet { aligns(changes.list, foot.lengths, later, marks, at) }
   }
 }
 
@@ -190,16 +152,9 @@ proof fn needs_none_if_fits(slots: [Slot], marks: [Mark]) {
   prove makes_fit(Changes { list: [] }.list, slots, marks) == reading.fits(slots, marks)
 }
 
-proof fn needs_one_count(slots: [Slot], marks: [Mark], count: Int, other: Int) {
-  claim if needs(slots, marks, count) and needs(slots, marks, other) { count == other }
-}
-
 proof fn is_changes_needed(slots: [Slot], marks: [Mark], count: Int) {
   require count < 1 << 63
   claim if needs(slots, marks, count) { count == reading.changes_needed(slots, marks) }
 
-  if needs(slots, marks, count) {
-    prove range_list(0, 1 << 63)[count] == count
-    needs_one_count(slots, marks, count, reading.changes_needed(slots, marks))
-  }
+  if needs(slots, marks, count) { prove range_list(0, 1 << 63)[count] == count }
 }

@@ -8,10 +8,7 @@ proof fn one_comes_before(mend: [Change], other: [Change]) {
 
   claim not (comes_before(mend, other) and comes_before(other, mend))
 
-  if mend.size > 0 and other.size > 0 {
-    one_comes_before(mend[1..], other[1..])
-    prove mend == [mend[0]] + mend[1..] and other == [other[0]] + other[1..]
-  }
+  if mend.size > 0 and other.size > 0 { one_comes_before(mend[1..], other[1..]) }
 }
 
 proof fn order_is_transitive(first: [Change], second: [Change], third: [Change]) {
@@ -24,6 +21,7 @@ proof fn order_is_transitive(first: [Change], second: [Change], third: [Change])
   }
 }
 
+// The list is short and in order, and its mends all have the same small number of changes.
 spec fn is_tidy(mends: [Mend]) -> Bool {
   mends.size <= max_kept
     and are_in_order(mends)
@@ -49,6 +47,7 @@ spec fn covers(mends: [Mend], mend: Mend) -> Bool {
         or (mends[0].size == mend.size and reaches(mends, mend, max_kept))))
 }
 
+// These are the first of the smallest mends that make the line, from `at`, fit the rest of a meter.
 spec fn is_kept(mends: [Mend], lengths: [Length], slots: [Slot], marks: [Mark], at: Int) -> Bool {
   is_tidy(mends)
     and (every mend in mends { aligns(mend, lengths, slots, marks, at) })
@@ -106,11 +105,6 @@ spec fn is_merge(both: [Mend], these: [Mend], those: [Mend], room: Int) -> Bool 
     }
 }
 
-proof fn merges_first_items(mends: [Mend], others: [Mend], room: Int) {
-  require are_in_order(mends), room == 0 or (room > 0 and others.is_empty())
-  claim is_merge(mends[..min(room, mends.size)], mends, others, room)
-}
-
 // A mend that's before all the others in both lists goes in front of the merge of those others.
 proof fn merges_first(first: Mend, rest: [Mend], these: [Mend], those: [Mend], room: Int) {
   require are_in_order(these), are_in_order(those), these.size > 0, those.size > 0, room > 0
@@ -122,8 +116,6 @@ proof fn merges_first(first: Mend, rest: [Mend], these: [Mend], those: [Mend], r
 
   leads(first, these, room)
   leads(first, those, room)
-  prove every mend in rest { comes_before(first, mend) }
-  prove are_in_order([first] + rest)
 }
 
 spec fn after_first(first: Mend, mends: [Mend]) -> [Mend] {
@@ -144,34 +136,6 @@ proof fn leads(first: Mend, mends: [Mend], room: Int) {
   } by {
     order_is_transitive(first, mends[0], mend)
   }
-}
-
-proof fn extends_each(longer: [Mend], at: Size, action: Action, mends: [Mend]) {
-  require is_tidy(mends), mends.size > 0, mends[0].size < max_changes, longer.size == mends.size
-  require every index, mend in longer { mend == [Change { at, action }] + mends[index] }
-  claim extends(longer, at, action, mends)
-
-  prove every index, mend in longer {
-    opens_with(mend, at, action) and mend[1..] == mends[index] and mend.size == mends[0].size + 1
-  }
-
-  prove is_tidy(longer)
-  prove every mend: Mend {
-    if opens_with(mend, at, action) and covers(mends, mend[1..]) { covers(longer, mend) }
-  } by {
-    prove mend == [Change { at, action }] + mend[1..]
-    prove if mends.has(mend[1..]) { longer.has(mend) }
-    prove every index, earlier in longer {
-      comes_before(earlier, mend) == comes_before(mends[index], mend[1..])
-    }
-  }
-}
-
-proof fn kept_after_meter(mends: [Mend], next: [Mend], marks: [Mark], at: Int) {
-  require 0 <= at < marks.size,
-    is_kept(next, [], [], marks, at + 1),
-    extends(mends, at, :drop, next)
-  claim is_kept(mends, [], [], marks, at)
 }
 
 // The mends from a syllable and a length drop the syllable, add the length, or pair the two.
@@ -220,29 +184,6 @@ spec fn is_step(
     }
 }
 
-proof fn kept_at_syllable(
-  mends: [Mend],
-  after_mark: [Mend],
-  after_length: [Mend],
-  after_both: [Mend],
-  lengths: [Length],
-  slots: [Slot],
-  marks: [Mark],
-  at: Int,
-) {
-  require 0 <= at < marks.size, lengths.size > 0
-  require is_kept(after_mark, lengths, slots, marks, at + 1)
-  require is_kept(after_length, lengths[1..], slots, marks, at)
-  require is_kept(after_both, lengths[1..], slots, marks, at + 1)
-  require is_step_at(mends, at, marks[at], lengths[0], after_mark, after_length, after_both)
-  claim is_kept(mends, lengths, slots, marks, at)
-
-  prove every mend in mends { aligns(mend, lengths, slots, marks, at) }
-  prove every mend: Mend {
-    if aligns(mend, lengths, slots, marks, at) { covers(mends, mend) }
-  }
-}
-
 proof fn kept_before_length(
   row: [List<Mend>],
   after: [List<Mend>],
@@ -258,18 +199,6 @@ proof fn kept_before_length(
 
   if at < marks.size {
     kept_before_length(row, after, lengths, slots, marks, at + 1)
-    kept_at_syllable(row[at], row[at + 1], after[at], after[at + 1], lengths, slots, marks, at)
-  }
-}
-
-proof fn kept_in_slot(mends: [Mend], slot: Slot, later: [Slot], marks: [Mark], at: Int) {
-  require is_kept_among(mends, slot.feet, later, marks, at)
-  claim is_kept(mends, [], [slot] + later, marks, at)
-
-  prove ([slot] + later)[1..] == later
-  prove every mend: Mend {
-    aligns(mend, [], [slot] + later, marks, at)
-      == any foot in slot.feet { aligns(mend, foot.lengths, later, marks, at) }
   }
 }
 
@@ -289,14 +218,9 @@ proof fn kept_are_first(mends: [Mend], count: Int, slots: [Slot], marks: [Mark])
   } by {
     alignment.aligns_if_makes_fit(mend, slots, marks)
   }
-
-  prove mends.size > 0 and mends[0].size <= count
-  prove makes_fit(Changes { list: mends[0] }.list, slots, marks)
 }
 
 proof fn last_is_new(mends: [Mend]) {
   require are_in_order(mends), mends.size > max_listed
   claim not mends[..max_listed].has(mends[max_listed])
-
-  one_comes_before(mends[max_listed], mends[max_listed])
 }
