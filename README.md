@@ -51,6 +51,8 @@ The nearest meters are those that need the fewest changes over the whole poem, a
 
 Where two mends first differ, a turn comes first, then a drop, an added long, an added short, and last a syllable left as it is. The first ten are listed, and then `and more` if there are others. A line that needs four changes or more gets only their number.
 
+For a line that doesn't fit, the time grows with its length times the meter's. That's a few hundredths of a second for a meter of 200 feet.
+
 ## The files
 
 Both are UTF-8. Blank lines, and lines that begin with `#`, are skipped.
@@ -81,16 +83,26 @@ For any table that has a meter and any poem, once they've been read:
 - A line is shown in every meter that it fits. It's then shown failing in each other meter among those that fit the most lines, or if no line fits anything, in those that it follows furthest. Both lists are in the table's order, with no repeats.
 - A line that fits no meter is shown failing. In a poem of two lines or more, so is a line that alone keeps it from having a meter, in each meter that all the other lines fit.
 - A poem with no meter has a line that's shown failing, and a poem with a meter has none.
-- No results are printed until both files have been accepted. A run that finishes prints the heading, then a paragraph for each of those fits and failures, line by line, and nothing else. Its verdict is that the poem has a meter exactly when one fits every line.
+- No results are printed until both files have been accepted. A run that finishes prints the heading, then a paragraph for each of those fits and failures, line by line. Without `--mend`, it prints nothing else. Its verdict is that the poem has a meter exactly when one fits every line.
+
+With `--mend`:
+
+- That report and that verdict are the same. More follows only if the poem has no meter: a second heading, and then for each nearest meter in turn, a paragraph for just the lines that don't fit it.
+- The number of changes that's found for a line is exact, however large. That many can make it fit, and fewer can't.
+- The nearest meters are exactly those with the smallest total, and the second heading ends by listing them in the table's order.
+- Each mend that's found makes the line fit, has that fewest number of changes, and turns no flexible syllable.
+- For a line that needs up to three changes, the mends that are found are its first ten in order, or all if it has fewer, with no repeats. It's found to have more exactly when it does. A line that needs four or more gets none.
 
 In reading a poem, each `=`, `-` or `~` in a word that's accepted becomes one syllable with that mark, in order.
 
-The proofs are about calls that return. They stop short of the command line, and of the wording of the heading's first line and of each paragraph, so "shown" means that the fit or failure gets a paragraph. src/reading.stet and the top of src/survey.stet define their terms.
+The proofs are about calls that return. They stop short of the command line, and of the wording of each heading's first line and of each paragraph, so "shown" means that the fit or failure gets a paragraph. They take changes to be made from the start of a line to its end, with no syllable changed twice. src/reading.stet and the tops of src/survey.stet, src/nearest.stet and src/mending.stet define their terms.
 
 ## What's only tested
 
 - The rest of reading the two files: splitting them into lines and words, a syllable's text, all of the table's notation, what's refused, and that the first mistake is the one reported.
 - The wording of the heading and the paragraphs. On drawn tables and poems, and for a slip at each syllable of each example meter, the output is read back and compared with a model that lists every form of a meter. That covers each syllable's text and mark, the feet, and a failure's number and brackets.
+- How the mends that were found are written: the numbers, each row and `and more`. On the same tables and poems, all that `--mend` adds is compared with a model that tries every way to make up to three changes.
+- That making changes in some other order never takes fewer. Short lines are compared with a search that does so.
 - That Urdu text stays above its own lengths. The test uses a model of a screen, and no real terminal.
 - Which division is shown when there are several, and the reason that's given for a failure. Both are compared with that model.
 - The exit code for each verdict and error.
