@@ -1,7 +1,8 @@
 # Notes
 
 ## Open questions
-- **Does a count of 1,000 or more changes have commas?** The ticket doesn't say. It has them, as in `10,000 changes`, since the heading's count of meters always has. A line's number has none.
+- **Does a line scan if it fits only a meter that the rest of the poem doesn't?** The ticket for `--brief` doesn't say. It doesn't scan, since it may be the very line to correct, and rule 8 has that line shown failing. A line scans when the full report has no failure for it.
+- **Should `--mend` give the mends of a line that `--brief` left out?** The nearest meter may not be the one that most lines fit. With the meters `===` and `====`, and the lines `===`, `=====` and `=====`, the first line scans, but needs a change to fit the nearest meter. It's counted as left out, and still gets its mends: dropping them would break rule 10, and showing it in the report only with `--mend` would break rule 11. So rule 13 is about the report, and not what `--mend` adds.
 
 ## Rules that must always hold
 1. Only a syllable that I marked flexible may change its length.
@@ -15,6 +16,8 @@
 9. If I make the changes in any mend that I'm shown, my line fits that meter, and no fewer changes would have done it.
 10. No nearest meter is left out, and no mend is left out unless I'm told `and more` or the line needs over three changes.
 11. A suggestion never counts as a fit. The usual report and the exit code are the same with `--mend` as without.
+12. The heading and the exit code are the same with `--brief` as without.
+13. Every line of my poem is either shown in the report or counted as left out, and never both.
 
 ## Other rules
 - Meters are shown in the table's order, and a line's fits come before its failures.
@@ -40,3 +43,6 @@
 - A line's first ten mends are listed, and then `and more` if it has others. A line that needs four changes or more gets only their number.
 - Changes at different places make different mends, even if the marks come out the same. A mend that several readings of the meter allow is listed once.
 - Two mends are ordered by where they first differ: a turn, a drop, an added long, an added short, and last a syllable left as it is.
+- With `--brief`, a line that has no failure in the full report is left out. Any other line keeps all its paragraphs, fits included, and its number.
+- A brief report ends by counting the lines that were left out, unless there are none. Blank lines and comments aren't counted. What `--mend` adds comes after that.
+- A count of 1,000 or more has commas, as in `10,000 changes` and `1,200 lines scan`. A line's or a syllable's number has none.
