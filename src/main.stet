@@ -19,6 +19,7 @@ import ./survey
 data Options {
   table_file: cli.File,  // the table of meters
   poem_file: cli.File?,  // the marked poem, which is read from standard input if it's left out
+  brief: Bool,           // leave out the lines that scan, and say how many there are
   mend: Bool,            // if the poem has no meter, show the fewest changes that would give it one
 }
 
@@ -50,15 +51,16 @@ fn run(options: Options) -> Exit {
   // Nothing is printed until both files have been read, and then it's about the whole of each.
   claim never uses Stdout except [print_report, print_mends]
   claim print_report.calls.size <= 1
-  claim before print_report(all, shared, likeliest, verses) {
+  claim before print_report(all, shared, likeliest, verses, is_brief) {
     meters.parse returned all
       and poem.parse returned verses
       and shared == survey.shared_meters(all, verses)
       and likeliest == survey.likeliest_meters(all, verses)
+      and is_brief == options.brief
   }
 
   claim if succeeds {
-    any print_report(all, _, _, verses) returned _ {
+    any print_report(all, _, _, verses, _) returned _ {
       result is :meter_found | :no_meter
         and (result == :meter_found) == any meter in all { survey.poem_fits(meter, verses) }
     }
@@ -71,7 +73,7 @@ fn run(options: Options) -> Exit {
   }
 
   claim before print_mends(found, verses) {
-    any print_report(all, _, _, reported) returned _ {
+    any print_report(all, _, _, reported, _) returned _ {
       verses == reported and nearest.is_nearest(found, all, verses)
     }
   }
@@ -80,7 +82,7 @@ fn run(options: Options) -> Exit {
   verses = load(options.poem_file, bytes => poem.parse(bytes))
   shared = survey.shared_meters(all, verses)
   likeliest = survey.likeliest_meters(all, verses)
-  print_report(all, shared, likeliest, verses)
+  print_report(all, shared, likeliest, verses, options.brief)
   if not shared.is_empty() { return :meter_found }
   if options.mend {
     print_mends(nearest.find(all, verses, likeliest.first() else all[0]), verses)
@@ -89,8 +91,14 @@ fn run(options: Options) -> Exit {
   :no_meter
 }
 
-fn print_report(all: [Meter], shared: [Meter], likeliest: [Meter], verses: [Verse]) {
-  claim if succeeds {
+fn print_report(
+  all: [Meter],
+  shared: [Meter],
+  likeliest: [Meter],
+  verses: [Verse],
+  is_brief: Bool,
+) {
+  claim if succeeds and not is_brief {
     io.printed()
       == report.heading(shared).bytes
         + verses.flat_map(verse => report.section(all, likeliest, verse).bytes)
@@ -98,7 +106,16 @@ fn print_report(all: [Meter], shared: [Meter], likeliest: [Meter], verses: [Vers
 
   io.with_stdout(add => {
     add(report.heading(shared))
-    for verse in verses { add(report.section(all, likeliest, verse)) }
+    var left_out = 0
+    for verse in verses {
+      if is_brief and survey.scans(likeliest, verse) {
+        left_out += 1
+      } else {
+        add(report.section(all, likeliest, verse))
+      }
+    }
+
+    add(report.left_out_sentence(left_out))
   })
 }
 

@@ -31,6 +31,12 @@ pub fn section(meters: [Meter], likeliest: [Meter], verse: Verse) -> Text {
   text
 }
 
+// Ends a brief report, or writes nothing if no line was left out.
+pub fn left_out_sentence(count: Int) -> Text {
+  if count == 0 { return "" }
+  "\n{count.with_noun("line scans, and isn't", "lines scan, and aren't")} shown.\n"
+}
+
 fn paragraph(verse: Verse, finding: Finding) -> Text {
   line = "Line {verse.line_number}"
   match finding.scansion {

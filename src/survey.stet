@@ -131,6 +131,12 @@ pub fn findings(meters: [Meter], likeliest: [Meter], verse: Verse) -> List<Findi
   fits + misses
 }
 
+// A line scans if it has no miss among its findings. It isn't enough to fit some meter, since that
+// may not be the one that the rest of the poem is in.
+pub fn scans(likeliest: [Meter], verse: Verse) -> Bool {
+  not likeliest.is_empty() and likeliest.all(meter => is_fit(meter, verse))
+}
+
 fn scan_all(meters: [Meter], verse: Verse) -> List<Finding> {
   claim describe_each(result, meters, verse)
 
