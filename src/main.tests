@@ -464,6 +464,29 @@ test "--brief changes nothing for a poem that's refused" with scenarios {
   })
 }
 
+fn check_brief_printout(table_file: [u8], lines: [drawn.Line]) {
+  with_tool(() => {
+    write_file("table", table_file)
+    write_file("poem", drawn.poem_file(lines))
+    full = run_command("table poem")
+    brief = printout.expected_brief(full.stdout, lines)
+    expect run_command("--brief table poem") == CommandResult { ..full, stdout: brief }
+
+    mends = run_command("--mend table poem").stdout[full.stdout.size..]
+    expect run_command("--brief --mend table poem")
+      == CommandResult { ..full, stdout: brief + mends }
+  })
+}
+
+test "--brief strikes out just the lines with no failure" (input: drawn.Input) with scenarios {
+  check_brief_printout(input.table_file(), input.lines())
+}
+
+test "--brief keeps just the slips that fail in a real meter" with scenarios {
+  all = meters.parse(example_table)
+  check_brief_printout(example_table, drawn.every_slip(all[each(0..all.size)]))
+}
+
 fn refusal(message: Str) -> CommandResult {
   CommandResult { exit_code: 2, stderr: "taqti: {message}\n" }
 }

@@ -153,6 +153,22 @@ fn expected_miss(meter: Meter, line: Line) -> Paragraph {
   }
 }
 
+// Strikes the lines that have no failure out of a full report, as an editor would by hand.
+pub fn expected_brief(full_report: Str, lines: [Line]) -> Text {
+  blocks = full_report.trim_suffix("\n").split_text("\n\n").list()
+  shown = lines.filter(line => full_report.contains("\n\nLine {line.number} fails "))
+  var text = "{blocks[0]}\n"
+  for block in blocks[1..] {
+    if shown.any(line => block.starts_with("Line {line.number} ")) { text.add("\n{block}\n") }
+  }
+
+  match lines.size - shown.size {
+    0 => text
+    1 => "{text}\n1 line scans, and isn't shown.\n"
+    else => "{text}\n{lines.size - shown.size} lines scan, and aren't shown.\n"
+  }
+}
+
 fn counted(count: Int, noun: Str) -> Text { "{count} {noun}{if count == 1 { "" } else { "s" }}" }
 
 // Returns the rows that --mend should add to the report.

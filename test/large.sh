@@ -12,12 +12,19 @@ echo 'meter Last: -== / -== / -== / -=' >> table
 repeat 5000 '-=~ -== -~= -=\n' > poem
 timeout 60 "$PROGRAM" table poem > out
 [ "$(grep -c '^Line .* fits Last:$' out)" = 5000 ]
+timeout 60 "$PROGRAM" --brief table poem > out
+printf "Every line fits 1 meter:\n  Last\n\n5,000 lines scan, and aren't shown.\n" | diff - out
 
 echo '-== -== -== ==' >> poem
 code=0
 timeout 60 "$PROGRAM" table poem > out || code=$?
 [ "$code" = 1 ]
 grep -q '^Line 5001 fails Last at syllable 10:' out
+
+code=0
+timeout 60 "$PROGRAM" --brief table poem > brief || code=$?
+[ "$code" = 1 ]
+{ head -1 out; tail -3 out; printf "\n5,000 lines scan, and aren't shown.\n"; } | diff - brief
 
 # A meter with 2^1000 forms, and a line that's flexible throughout.
 { printf 'meter Branching: '; repeat 999 '= | -- / '; echo '= | --'; } > table

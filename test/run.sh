@@ -36,6 +36,7 @@ if [ -w /dev/full ]; then
   expect_exit 3 sh -c '"$PROGRAM" table poem > /dev/full'
   expect_text err 'the output is incomplete'
   expect_exit 3 sh -c 'echo = | "$PROGRAM" --mend table > /dev/full'
+  expect_exit 3 sh -c '"$PROGRAM" --brief table poem > /dev/full'
 fi
 
 expect_exit 0 "$PROGRAM" --help
