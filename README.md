@@ -6,7 +6,7 @@ Fits the marked lines of an Urdu poem to a table of meters, and names every mete
 
     stet release -o out/taqti
 
-The command is `taqti [--mend] TABLE [POEM]`. With no POEM, it reads standard input.
+The command is `taqti [--brief] [--mend] TABLE [POEM]`. With no POEM, it reads standard input.
 
     $ out/taqti examples/meters.txt examples/ghalib.txt | head -7
     Every line fits 1 meter:
@@ -26,6 +26,22 @@ The rows are the line as you marked it, the lengths as the meter reads them, and
       = - = = - = - = = = [=]
 
 It exits with 0 if the poem has a meter, 1 if it has none, 2 for a mistake in the input, and 3 if output was lost.
+
+## Seeing only the faults
+
+With `--brief`, the report leaves out the lines that scan, and ends by counting them, if there are any. The heading and the exit code stay the same, so a poem that has a meter gets just its heading and the count. Here a syllable is taken out of Ghalib's ghazal:
+
+    $ sed 's/dar= d-/dar=/' examples/ghalib.txt | out/taqti --brief examples/meters.txt
+    No meter fits every line.
+
+    Line 3 fails Khafīf musaddas makhbūn at syllable 6: it's short, and only a long one can come here.
+      ā= khi- ris= dar= kī~ [da-] vā= kyā= hai~
+
+    3 lines scan, and aren't shown.
+
+A line scans if the full report has no failure for it, which means that it fits each of the meters that fit the most lines. So a line that fits only some other meter is still shown. A line that's shown has all of its paragraphs, and keeps its number in the file.
+
+You can give `--mend` too, in either order. Its mends follow the count, and are the same as without `--brief`. If a nearest meter isn't one that fits the most lines, they may include mends for a line that was left out.
 
 ## Mending a poem
 

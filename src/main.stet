@@ -12,6 +12,9 @@ import ./survey
 
 // Fits a poem's marked lines to a table of meters, and finds the meters that they all share.
 //
+// With --brief, only the lines that need work are shown. For example, in the meter =-=, a poem of
+// the lines "=-=", "==" and "=~=" gets line 2's failure, and then "2 lines scan, and aren't shown."
+//
 // With --mend, a poem that has no meter is then shown its nearest meters, and each line's smallest
 // mends, which turn, drop or add syllables. For example, in the meter =-=, the line "dil= hai="
 // gets the mend "dil= [add -] hai=".

@@ -41,10 +41,16 @@ fi
 
 expect_exit 0 "$PROGRAM" --help
 expect_text out usage
+expect_text out --brief
+expect_text out "2 lines scan, and aren't shown."
 expect_text out --mend
 expect_text out 'dil= [add -] hai='
 
-# The help's example is true.
+# The help's examples are true.
 echo 'meter A: =-=' > table
 echo 'dil= hai=' | expect_exit 1 "$PROGRAM" --mend table
 expect_text out '  dil= [add -] hai='
+
+printf '=-=\n==\n=~=\n' | expect_exit 1 "$PROGRAM" --brief table
+expect_text out 'Line 2 fails A'
+expect_text out "2 lines scan, and aren't shown."
