@@ -96,14 +96,19 @@ For any table that has a meter and any poem, once they've been read:
 - A line fits a meter whenever any such division exists.
 - When a line doesn't fit, some reading of the meter gets past all the syllables before the one that's reported, and none gets past that one.
 - The meters named for the poem are exactly those that every line fits, and the heading ends by listing them in the table's order.
-- A line is shown in every meter that it fits. It's then shown failing in each other meter among those that fit the most lines, or if no line fits anything, in those that it follows furthest. Both lists are in the table's order, with no repeats.
+- In the full report, a line is shown in every meter that it fits. It's then shown failing in each other meter among those that fit the most lines, or if no line fits anything, in those that it follows furthest. Both lists are in the table's order, with no repeats.
 - A line that fits no meter is shown failing. In a poem of two lines or more, so is a line that alone keeps it from having a meter, in each meter that all the other lines fit.
 - A poem with no meter has a line that's shown failing, and a poem with a meter has none.
-- No results are printed until both files have been accepted. A run that finishes prints the heading, then a paragraph for each of those fits and failures, line by line. Without `--mend`, it prints nothing else. Its verdict is that the poem has a meter exactly when one fits every line.
+- No results are printed until both files have been accepted. With no options, a run that finishes prints the heading, then a paragraph for each of those fits and failures, line by line, and nothing else. With any options, its verdict is that the poem has a meter exactly when one fits every line.
+
+With `--brief`:
+
+- The heading is the same. A line is left out exactly when the full report has no failure for it, and every other line has just the paragraphs that it has there, in the same order.
+- The report ends with a sentence exactly when a line was left out. The number that it's written from counts those lines, and no others.
 
 With `--mend`:
 
-- That report and that verdict are the same. More follows only if the poem has no meter: a second heading, and then for each nearest meter in turn, a paragraph for just the lines that don't fit it.
+- The report, full or brief, and the verdict are the same. More follows only if the poem has no meter: a second heading, and then for each nearest meter in turn, a paragraph for just the lines that don't fit it.
 - The number of changes that's found for a line is exact, however large. That many can make it fit, and fewer can't.
 - The nearest meters are exactly those with the smallest total, and the second heading ends by listing them in the table's order.
 - Each mend that's found makes the line fit, has that fewest number of changes, and turns no flexible syllable.
@@ -111,12 +116,13 @@ With `--mend`:
 
 In reading a poem, each `=`, `-` or `~` in a word that's accepted becomes one syllable with that mark, in order.
 
-The proofs are about calls that return. They stop short of the command line, and of the wording of each heading's first line and of each paragraph, so "shown" means that the fit or failure gets a paragraph. They take changes to be made from the start of a line to its end, with no syllable changed twice. src/reading.stet and the tops of src/survey.stet, src/nearest.stet and src/mending.stet define their terms.
+The proofs are about calls that return. They stop short of the command line, and of the wording of each heading's first line, of each paragraph and of the count of lines left out, so "shown" means that the fit or failure gets a paragraph. They take changes to be made from the start of a line to its end, with no syllable changed twice. src/reading.stet and the tops of src/survey.stet, src/nearest.stet and src/mending.stet define their terms.
 
 ## What's only tested
 
 - The rest of reading the two files: splitting them into lines and words, a syllable's text, all of the table's notation, what's refused, and that the first mistake is the one reported.
 - The wording of the heading and the paragraphs. On drawn tables and poems, and for a slip at each syllable of each example meter, the output is read back and compared with a model that lists every form of a meter. That covers each syllable's text and mark, the feet, and a failure's number and brackets.
+- How the count of lines left out is written. On the same tables and poems, a brief report is compared with the full one, with the lines that have no failure struck out.
 - How the mends that were found are written: the numbers, each row and `and more`. On the same tables and poems, all that `--mend` adds is compared with a model that tries every way to make up to three changes.
 - That making changes in some other order never takes fewer. Short lines are compared with a search that does so.
 - That Urdu text stays above its own lengths. The test uses a model of a screen, and no real terminal.

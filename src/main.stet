@@ -107,17 +107,35 @@ fn print_report(
         + verses.flat_map(verse => report.section(all, likeliest, verse).bytes)
   }
 
+  // Each line is either shown in full or counted, and never both.
+  claim if succeeds and is_brief {
+    io.printed()
+      == report.heading(shared).bytes
+        + verses
+          .filter(verse => not survey.scans(likeliest, verse))
+          .flat_map(verse => report.section(all, likeliest, verse).bytes)
+        + report.left_out_sentence(verses.count(verse => survey.scans(likeliest, verse))).bytes
+  }
+
+  if is_brief {
+    shown = verses.filter(verse => not survey.scans(likeliest, verse))
+    print_lines(all, shared, likeliest, shown, verses.size - shown.size)
+  } else {
+    print_lines(all, shared, likeliest, verses, 0)
+  }
+}
+
+fn print_lines(all: [Meter], shared: [Meter], likeliest: [Meter], shown: [Verse], left_out: Int) {
+  claim if succeeds {
+    io.printed()
+      == report.heading(shared).bytes
+        + shown.flat_map(verse => report.section(all, likeliest, verse).bytes)
+        + report.left_out_sentence(left_out).bytes
+  }
+
   io.with_stdout(add => {
     add(report.heading(shared))
-    var left_out = 0
-    for verse in verses {
-      if is_brief and survey.scans(likeliest, verse) {
-        left_out += 1
-      } else {
-        add(report.section(all, likeliest, verse))
-      }
-    }
-
+    for verse in shown { add(report.section(all, likeliest, verse)) }
     add(report.left_out_sentence(left_out))
   })
 }

@@ -33,6 +33,8 @@ pub fn section(meters: [Meter], likeliest: [Meter], verse: Verse) -> Text {
 
 // Ends a brief report, or writes nothing if no line was left out.
 pub fn left_out_sentence(count: Int) -> Text {
+  claim result.is_empty() == (count == 0)
+
   if count == 0 { return "" }
   "\n{count.with_noun("line scans, and isn't", "lines scan, and aren't")} shown.\n"
 }

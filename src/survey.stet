@@ -134,6 +134,9 @@ pub fn findings(meters: [Meter], likeliest: [Meter], verse: Verse) -> List<Findi
 // A line scans if it has no miss among its findings. It isn't enough to fit some meter, since that
 // may not be the one that the rest of the poem is in.
 pub fn scans(likeliest: [Meter], verse: Verse) -> Bool {
+  claim result
+    == (not likeliest.is_empty() and every meter in likeliest { verse_fits(meter, verse) })
+
   not likeliest.is_empty() and likeliest.all(meter => is_fit(meter, verse))
 }
 

@@ -76,3 +76,17 @@ pub proof fn poem_with_meter_never_fails(meters: [Meter], verses: [Verse], verse
   prove not likeliest.is_empty()
   prove every meter in likeliest { verse_fits(meter, verse) } by { fits_every_line(meter, verses) }
 }
+
+// A brief report never hides a failure, and never shows a line that has none.
+pub proof fn line_scans_unless_it_fails(meters: [Meter], verses: [Verse], verse: Verse) {
+  require not meters.is_empty(), verses.has(verse)
+  claim scans(likeliest_meters(meters, verses), verse)
+    == not has_miss(findings(meters, likeliest_meters(meters, verses), verse))
+
+  likeliest = likeliest_meters(meters, verses)
+  if likeliest.is_empty() {
+    line_with_no_meter_fails(meters, verses, verse)
+  } else if likeliest.first_where(meter => not verse_fits(meter, verse)) is some(meter) {
+    is_found(meters, likeliest, verse, meter)
+  }
+}
