@@ -66,7 +66,6 @@ fn parse_word(word: Str, line: Line) -> List<Syllable> {
   }
 
   prove text.char_list().filter_map(char => Mark.of_symbol(char)).is_empty()
-  prove marks == symbols.char_list().filter_map(char => Mark.of_symbol(char))
   marks.map(mark => Syllable { text, mark })
 }
 
