@@ -90,42 +90,48 @@ examples/meters.txt has 14 common meters to start from.
 
 ## What's proved
 
-For any table that has a meter and any poem, once they've been read:
+The proofs cover the answers that the command works out, for any table and poem that it has read, and which paragraphs it prints. What's written in a paragraph, including its numbers, is only tested. So are the exit code and most of reading the files, as the next section lists.
 
-- A line's division uses only what its meter permits, and accounts for every syllable, once and in order. Only flexible syllables change length.
-- A line fits a meter whenever any such division exists.
-- When a line doesn't fit, some reading of the meter gets past all the syllables before the one that's reported, and none gets past that one.
-- The meters named for the poem are exactly those that every line fits, and the heading ends by listing them in the table's order.
-- In the full report, a line is shown in every meter that it fits. It's then shown failing in each other meter among those that fit the most lines, or if no line fits anything, in those that it follows furthest. Both lists are in the table's order, with no repeats.
-- A line that fits no meter is shown failing. In a poem of two lines or more, so is a line that alone keeps it from having a meter, in each meter that all the other lines fit.
-- A poem with no meter has a line that's shown failing, and a poem with a meter has none.
-- No results are printed until both files have been accepted. With no options, a run that finishes prints the heading, then a paragraph for each of those fits and failures, line by line, and nothing else. With any options, its verdict is that the poem has a meter exactly when one fits every line.
+For a line:
+
+- Each `=`, `-` or `~` in a word that's accepted becomes one syllable with that mark, in order.
+- A line fits a meter exactly when it can be divided into feet that the meter permits.
+- Its division has every syllable, once and in order. Only flexible syllables change length.
+- A line that doesn't fit fails at the first syllable that no reading of the meter gets past.
+
+For the report:
+
+- None of it is printed until both files have been accepted.
+- The poem's meters are exactly those that every line fits. The heading lists them in the table's order.
+- The full report is the heading, and then each line's paragraphs. A line has one for each meter that it fits, and then one for each failure. Both kinds are in the table's order.
+- A line's failures are shown in just the meters that fit the most lines. If no line fits any meter, they're shown in the meters that the line follows furthest.
+- Some line is shown failing exactly when the poem has no meter. A line that fits no meter is always shown failing.
+- If all the other lines share a meter but the poem has none, the odd line is shown failing in each meter that they share.
 
 With `--brief`:
 
-- The heading is the same. A line is left out exactly when the full report has no failure for it, and every other line has just the paragraphs that it has there, in the same order.
-- The report ends with a sentence exactly when a line was left out. The number that it's written from counts those lines, and no others.
+- The heading is the same.
+- A line is left out exactly when the full report has no failure for it. Every other line keeps all its paragraphs, in order.
+- The count is of just the lines that were left out. Its sentence is printed exactly when there are some.
 
 With `--mend`:
 
-- The report, full or brief, and the verdict are the same. More follows only if the poem has no meter: a second heading, and then for each nearest meter in turn, a paragraph for just the lines that don't fit it.
-- The number of changes that's found for a line is exact, however large. That many can make it fit, and fewer can't.
-- The nearest meters are exactly those with the smallest total, and the second heading ends by listing them in the table's order.
-- Each mend that's found makes the line fit, has that fewest number of changes, and turns no flexible syllable.
-- For a line that needs up to three changes, the mends that are found are its first ten in order, or all if it has fewer, with no repeats. It's found to have more exactly when it does. A line that needs four or more gets none.
+- The report, full or brief, is the same, and a suggestion never counts as a fit. Mends follow it exactly when the poem has no meter.
+- The number of changes that a line needs is exact, however large. That many can make it fit, and fewer can't. This takes changes to be made from the start of the line to its end, with no syllable changed twice.
+- The nearest meters are exactly those that need the fewest changes over the whole poem. They're listed in the table's order, and each has a paragraph for just the lines that don't fit it.
+- Each mend makes its line fit with the fewest changes, and turns no flexible syllable.
+- For a line that needs up to three changes, its first ten mends are found, or all if it has fewer, in order and with no repeats. Whether it has more is found correctly too. A line that needs four or more gets none.
 
-In reading a poem, each `=`, `-` or `~` in a word that's accepted becomes one syllable with that mark, in order.
-
-The proofs are about calls that return. They stop short of the command line, and of the wording of each heading's first line, of each paragraph and of the count of lines left out, so "shown" means that the fit or failure gets a paragraph. They take changes to be made from the start of a line to its end, with no syllable changed twice. src/reading.stet and the tops of src/survey.stet, src/nearest.stet and src/mending.stet define their terms.
+The proofs don't say that a run will finish. src/reading.stet and the tops of src/survey.stet, src/nearest.stet and src/mending.stet define their terms.
 
 ## What's only tested
 
-- The rest of reading the two files: splitting them into lines and words, a syllable's text, all of the table's notation, what's refused, and that the first mistake is the one reported.
-- The wording of the heading and the paragraphs. On drawn tables and poems, and for a slip at each syllable of each example meter, the output is read back and compared with a model that lists every form of a meter. That covers each syllable's text and mark, the feet, and a failure's number and brackets.
+- Reading the command line, and the rest of reading the two files: splitting them into lines and words, each line's number, a syllable's text, all of the table's notation, what's refused, and that the first mistake is the one reported.
+- The heading's first line, and all that's written in a paragraph. On drawn tables and poems, and for a slip at each syllable of each example meter, the output is read back and compared with a model that lists every form of a meter. That covers each syllable's text and mark, the feet, and a failure's number and brackets.
 - How the count of lines left out is written. On the same tables and poems, a brief report is compared with the full one, with the lines that have no failure struck out.
-- How the mends that were found are written: the numbers, each row and `and more`. On the same tables and poems, all that `--mend` adds is compared with a model that tries every way to make up to three changes.
+- How the mends that were found are written: the numbers of changes, each row and `and more`. On the same tables and poems, all that `--mend` adds is compared with a model that tries every way to make up to three changes.
 - That making changes in some other order never takes fewer. Short lines are compared with a search that does so.
 - That Urdu text stays above its own lengths. The test uses a model of a screen, and no real terminal.
 - Which division is shown when there are several, and the reason that's given for a failure. Both are compared with that model.
-- The exit code for each verdict and error.
+- The exit codes.
 - That the program finishes without a crash, on damaged and very large input. Indexes and sums that aren't proved safe are checked as it runs.
