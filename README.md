@@ -106,7 +106,7 @@ For the report:
 - The full report is the heading, and then each line's paragraphs. A line has one for each meter that it fits, and then one for each failure. Both kinds are in the table's order.
 - A line's failures are shown in just the meters that fit the most lines. If no line fits any meter, they're shown in the meters that the line follows furthest.
 - Some line is shown failing exactly when the poem has no meter. A line that fits no meter is always shown failing.
-- If all the other lines share a meter but the poem has none, the odd line is shown failing in each meter that they share.
+- In a poem of two lines or more, a line that alone keeps it from having a meter is shown failing in each meter that the others share.
 
 With `--brief`:
 
