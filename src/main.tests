@@ -518,6 +518,35 @@ test "an en dash can't make a line fit with a syllable lost" with scenarios {
   })
 }
 
+const khafif = "meter Khafīf: =-== | --== / -=-= / == | --= / (-)\n"
+const first_line = "di- le~ nā= dāñ= tu- jhe~ hu- ā~ kyā= hai~\n"
+const second_line = "ā= khi- ris= dar= d- kī~ da- vā= kyā= hai~\n"
+
+fn check_refusal(table_text: Str, poem_text: Str, message: Str) {
+  with_tool(() => {
+    write_file("table", table_text)
+    write_file("poem", poem_text)
+    for options in ["", "--brief ", "--mend "] {
+      expect run_command("{options}table poem") == refusal(message)
+    }
+  })
+}
+
+test "a dash that's typed as punctuation or as a bullet is refused" with scenarios {
+  (line, dash) = each(
+    ("ā= khi- ris= dar= - kī~ da- vā= kyā= hai~", "-"),
+    ("di- le~ nā= dāñ= -- tu- jhe~ hu- ā~ kyā= hai~", "--"),
+    ("- di- le~ nā= dāñ= tu- jhe~ hu- ā~ kyā= hai~", "-"),
+  )
+
+  check_refusal(
+    khafif,
+    first_line + line,
+    "poem:2: \"{dash}\" is only dashes, in a line that has text: "
+      + "leave out punctuation, and give a short syllable its text, as in d-",
+  )
+}
+
 test "a later control character doesn't hide an earlier mistake" with scenarios {
   with_tool(() => {
     write_file("typos", "meter A: =\nmeter B: falun\nmeter C: \u{7}=")
