@@ -78,7 +78,7 @@ type Spelling = bare | spaced | roman | urdu
 type WrittenLine = List<(Spelling, Mark)> where it.size > 0
 type WrittenPoem = List<WrittenLine> where it.size > 0
 
-test "every mark that's written is read back, in order" (lines: WrittenPoem) {
+test "every mark is read back in order, unless dashes stand alone among text" (lines: WrittenPoem) {
   text = lines
     .map(
       line => line
@@ -91,6 +91,14 @@ test "every mark that's written is read back, in order" (lines: WrittenPoem) {
         .join("")
     )
     .join("\n")
+
+  for index, row in text.lines() {
+    has_text = lines[index].any(((spelling, _)) => spelling is :roman | :urdu)
+    if has_text and row.words().any(word => word.count("-") == word.size) {
+      expect parse(text) fails Mistake { line_number: index + 1, .. }
+      return
+    }
+  }
 
   expect parse(text).map(verse => verse.marks()) == lines.map(line => line.map(((_, mark)) => mark))
 }
@@ -124,6 +132,22 @@ test "whatever is typed, a line that's accepted has lost nothing" (words: List<L
 fn marks_in(line: Str) -> List<Mark>? {
   verses = parse(line) catch _ { return none }
   verses[0].marks()
+}
+
+test "punctuation that's typed between a line's words never becomes a syllable" {
+  words =
+    each("dil= e~ nā=", "دل= کی~ د-", "=-== -=-= kyā=", "d- ~ =").words().map(word => copy word)
+  marks = marks_in(words.join(" ")) else panic("the line is sound")
+  for sign in `!"$%&'()*+,-./:;<>?@[\]^_{|}•–—،۔`.chars {
+    for length in 1..=4 {
+      for at in 0..=words.size {
+        var typed = copy words
+        typed.insert(at, "{sign}".repeat(length))
+        read = marks_in(typed.join(" "))
+        expect read is none or read == marks
+      }
+    }
+  }
 }
 
 test "a word with an invisible character is refused, or read as it looks" {
