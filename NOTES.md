@@ -26,7 +26,7 @@
 - Among several divisions in one meter, one is shown. The choice is made from the end of the line backward: an extra is left out if it can be, and otherwise the first foot listed wins.
 - A line that ends too soon fails at the syllable after its last.
 - A poem with no lines, a table with no meters, and a meter with only optional parts are refused.
-- The first mistake in a file is reported, and no results are printed. Within its line, a byte that isn't UTF-8 or a control character counts as coming first.
+- The first mistake in a file is reported, and no results are printed. Within its line, a byte that isn't UTF-8 or a control character counts as coming first, and a word that's only dashes as coming last.
 - Two feet or two meters can't have the same name. Case, spacing between words, invisible characters and how an accent was typed don't make names differ. A name is printed with single spaces.
 - Arabic's ي and Urdu's ی are different letters in a name, though they can look the same.
 - A name ends at its line's first colon. A foot's name can't be just marks, or have `/`, `|` or parentheses in it.

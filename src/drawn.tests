@@ -30,8 +30,8 @@ type Lines = List<DrawnLine> where 1 <= it.size <= 4
 
 pub type Input { table_rows: Meters, poem_lines: Lines }
 
-// `marks` has the last character of each word.
-pub data Line { number: Int, words: List<Text>, marks: Text }
+// There's a word for each syllable, and `marks` has the last character of each.
+pub data Line { number: Int, typed: Text, words: List<Text>, marks: Text }
 
 pub fn Input.meters(self) -> List<Meter> {
   var meters = List<Meter>()
@@ -103,19 +103,28 @@ fn lines_in(meters: [Meter], drawn: [DrawnLine]) -> List<Line> {
   var lines = List<Line>(), number = 0
   for line in drawn {
     forms = model.forms(meters[Int(line.meter) % meters.size].slots)
-    var words = List<Text>(), marks = ""
-    for index, mark in slipped(forms[Int(line.form) % forms.size].join(""), line.slip) {
+    syllables = slipped(forms[Int(line.form) % forms.size].join(""), line.slip)
+    has_text = line.styles.first_items(syllables.size).any(style => style.spelling != :bare)
+    var typed = "", words = List<Text>(), marks = "", follows_bare = false
+    for index, mark in syllables {
       style = line.styles[index % line.styles.size]
       symbol = if style.is_flexible { '~' } else { mark.symbol }
 
+      // A dash can't stand alone among text, so it joins the bare mark before it, or is spelled.
+      is_dash = has_text and style.spelling == :bare and symbol == '-'
+      spelling: Spelling = if is_dash and not follows_bare { :roman } else { style.spelling }
+      gap = if index == 0 or (is_dash and follows_bare) { "" } else { " " }
+      follows_bare = spelling == :bare
+
       // The number tells apart two syllables that are spelled alike.
-      text: Text = if style.spelling == :bare { "" } else { "{style.spelling.text}{index}" }
+      text: Text = if spelling == :bare { "" } else { "{spelling.text}{index}" }
+      typed.add("{gap}{text}{symbol}")
       words.push("{text}{symbol}")
       marks.push_char(symbol)
     }
 
     number += if line.follows_comment { 2 } else { 1 }
-    lines.push(Line { number, words, marks })
+    lines.push(Line { number, typed, words, marks })
   }
 
   lines
@@ -140,7 +149,7 @@ pub fn poem_file(lines: [Line]) -> Text {
   var file = ""
   for line in lines {
     file.add("# note\n".repeat(line.number - 1 - file.count("\n")))
-    file.add("{line.words.join(" ")}\n")
+    file.add("{line.typed}\n")
   }
 
   file

@@ -23,11 +23,21 @@ pub fn parse(contents: [u8]) -> List<Verse> {
 }
 
 fn parse_verse(line: Line) -> Verse {
-  Verse {
-    line_number: line.number,
-    syllables: unicode.words(line.text).flat_map(word => parse_word(word, line)),
+  words = unicode.words(line.text)
+  syllables = words.flat_map(word => parse_word(word, line))
+  has_text = syllables.any(syllable => not syllable.text.is_empty())
+  if has_text and words.first_where(word => is_only_dashes(word)) is some(dashes) {
+    fail line.mistake(
+      "\"{dashes}\" is only dashes, in a line that has text: "
+        + "leave out punctuation, and give a short syllable its text, as in d-"
+    )
   }
+
+  Verse { line_number: line.number, syllables }
 }
+
+// Among words that have text, this may be punctuation or a bullet, and not short syllables.
+fn is_only_dashes(word: Str) -> Bool { word.chars.all(char => char == '-') }
 
 fn parse_word(word: Str, line: Line) -> List<Syllable> {
   // Each mark that's typed in the word is one syllable, in order.
