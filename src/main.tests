@@ -547,6 +547,16 @@ test "a dash that's typed as punctuation or as a bullet is refused" with scenari
   )
 }
 
+test "a verse number isn't taken for a syllable" with scenarios {
+  number = each("1-", "۲-", "(1)-", "2=")
+  check_refusal(
+    khafif,
+    "{second_line}\n{number} le~ nā= dāñ= tu- jhe~ hu- ā~ kyā= hai~\n",
+    "poem:3: \"{number}\" has a number and no letter: "
+      + "leave out a verse number, and spell a syllable with a letter",
+  )
+}
+
 test "a later control character doesn't hide an earlier mistake" with scenarios {
   with_tool(() => {
     write_file("typos", "meter A: =\nmeter B: falun\nmeter C: \u{7}=")
