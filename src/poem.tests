@@ -198,3 +198,19 @@ test "in all of Unicode, no accent that scripts share is a syllable's text, unle
     expect (marks_in("{sign}=") is not none) == (is_arabic and sign != coptic_thousands)
   }
 }
+
+test "in all of Unicode, no number is a syllable, though a digit may be part of one" {
+  ranges = unicode.category_ranges("N") else panic("N is the category of numbers")
+  for range in ranges.chunks(2) {
+    for code in range[0]..=range[1] {
+      number = Char.of(u32(code)) else panic("a number is a character")
+      for text in ["{number}", "1{number}", "({number})", "{number}.", "{number}\u{6d4}"] {
+        for mark in Mark.all { expect marks_in("{text}{mark.symbol} dil=") is none }
+      }
+
+      if unicode.category(number) == :decimal_number {
+        expect marks_in("{number}ish= q{number}-") == marks_in("ish= q-")
+      }
+    }
+  }
+}
