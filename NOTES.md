@@ -35,7 +35,7 @@
 - A syllable's text can't have a mark in it, so an izafat is written `di- le~` and not `dil-e~`.
 - A word of a poem can't have a dash or a sign from outside ASCII, such as `–`, `−`, `˜`, `⏑`, `‾` or `×`, since it could be meant as a mark. Quotation marks, the usual punctuation of Urdu and Hindi, and signs of transliteration such as `ʿ` are allowed.
 - `_`, a tatweel or Urdu's full stop beside a letter is text, so `di_le~` is one syllable.
-- A syllable's text needs a letter, a digit, a vowel sign or an apostrophe, so `_=` and `.=` are refused. A tatweel or an accent by itself doesn't count.
+- A syllable's text needs a letter, a vowel sign or an apostrophe, so `_=` and `.=` are refused. A tatweel or an accent by itself doesn't count.
 - A word of a poem that shows only marks and `x`, with at least one `x`, is refused. Handbooks use `x` for a flexible syllable, and it would otherwise be taken as text. That holds even where `x-` means خ, so write `kh-` or `;x-`.
 - Invisible direction marks are ignored. Control characters other than tabs and LF or CR LF line endings are refused.
 - With `--mend`, a poem that has no meter is followed by its nearest meters, which need the fewest changes over all the lines. Then come the mends of each line that doesn't fit them, meter by meter.

@@ -67,6 +67,13 @@ fn parse_word(word: Str, line: Line) -> List<Syllable> {
   }
 
   if not text.is_empty() and not text.chars.any(char => can_spell(char)) {
+    if text.chars.any(char => unicode.is_digit(char)) {
+      fail line.mistake(
+        "\"{word}\" has a number and no letter: "
+          + "leave out a verse number, and spell a syllable with a letter"
+      )
+    }
+
     fail line.mistake("\"{word}\" has no letter before its mark: a mark is =, - or ~")
   }
 
@@ -106,13 +113,13 @@ fn can_be_in_word(char: Char) -> Bool {
 }
 
 // Whether a character can be a syllable's text by itself. An izafat may be just a vowel sign, and
-// an ain just an apostrophe. Modifier letters are left out, since the tatweel looks like a dash.
+// an ain just an apostrophe. Modifier letters are left out, since the tatweel looks like a dash,
+// and so are digits, since they may be a verse number.
 fn can_spell(char: Char) -> Bool {
   if char is '\'' | '`' | '‘' | '’' | 'ʻ' | 'ʼ' | 'ʾ' | 'ʿ' { return true }
   if unicode.is_default_ignorable(char) { return false }
   match unicode.category(char) {
     :uppercase_letter | :lowercase_letter | :titlecase_letter | :other_letter => true
-    :decimal_number => true
     :nonspacing_mark | :spacing_mark => not is_accent(char)
     else => false
   }

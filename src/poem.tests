@@ -66,7 +66,7 @@ test "punctuation or an invisible character isn't taken for a syllable's text" {
 }
 
 test "a syllable's text can be in any script, with punctuation beside it" {
-  text = each("ʿish", "ʿ", "'", "’", "\u{650}", "کـ", "ہے۔", "दिल", "“kyā?”", "[a]", ";xaa", "5")
+  text = each("ʿish", "ʿ", "'", "’", "\u{650}", "کـ", "ہے۔", "दिल", "“kyā?”", "[a]", ";xaa", "3ish")
   expect parse("{text}~")[0].syllables == [Syllable { text, mark: :flexible }]
 }
 
