@@ -557,6 +557,15 @@ test "a verse number isn't taken for a syllable" with scenarios {
   )
 }
 
+test "a line that's numbered with # isn't skipped" with scenarios {
+  check_refusal(
+    khafif,
+    "# Ghalib\n{first_line}{second_line}#3 =-== -=-= =\n",
+    "poem:4: the line begins with # and a number: "
+      + "leave out a verse number, or put a space after the # of a comment",
+  )
+}
+
 test "a later control character doesn't hide an earlier mistake" with scenarios {
   with_tool(() => {
     write_file("typos", "meter A: =\nmeter B: falun\nmeter C: \u{7}=")
