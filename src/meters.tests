@@ -26,6 +26,10 @@ test "a line has to define a named foot or meter" {
   expect mistake_in("# nothing\nfoot a: =") == "0: the table has no meters"
 }
 
+test "a table's comment can begin with a number" {
+  expect parse("#1 in the handbook\n#۲\nmeter A: =") == parse("meter A: =")
+}
+
 test "a name means one thing" {
   expect mistake_in("meter A: =\nmeter a: -") == `2: there's already a meter named "a"`
   expect mistake_in("foot a: =\nfoot a: -") == `2: there's already a foot named "a"`

@@ -214,3 +214,21 @@ test "in all of Unicode, no number is a syllable, though a digit may be part of 
     }
   }
 }
+
+test "in all of Unicode, only a digit after # keeps a line from being a comment" {
+  for code in 0x20..0x110000 {
+    char = Char.of(u32(code)) else continue
+    if char.is_unsafe_to_print() or unicode.category(char).label is "Cn" | "Co" { continue }
+    poem = "=\n #{char} -"
+    if unicode.category(char) == :decimal_number {
+      expect parse(poem) fails Mistake { line_number: 2, .. }
+    } else {
+      expect parse(poem).size == 1
+    }
+  }
+}
+
+test "a comment can have a number, if it doesn't come directly after the #" {
+  expect parse("{each("#", "# 3", "#\t۳ =", "##3", "#dil= 3", "#(3)")}\n=")
+    == [Verse { line_number: 2, syllables: [Syllable { text: "", mark: :long }] }]
+}
