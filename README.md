@@ -71,12 +71,13 @@ For a line that doesn't fit, the time grows with its length times the meter's. T
 
 ## The files
 
-Both are UTF-8. Blank lines, and lines that begin with `#`, are skipped.
+Both are UTF-8. Blank lines are skipped, and so are comments, which are lines that begin with `#`.
 
 **A poem** has one line of verse on each line. The marks are `=` for long, `-` for short and `~` for flexible. Write each syllable, in any script, followed by its mark, with spaces between syllables. Marks with no text can run together, as in `-~== -~-~ =~`. Only those three characters are marks. A sign that looks like one, such as a word processor's dash, is refused, but a letter is text, so `u=` is one long syllable.
 
 - In a line where any syllable has text, a word that's only dashes, such as `-` or `--`, is refused, since it may be punctuation or a bullet. Other bare marks can be mixed with text, as in `=-== -=-= kyā= hai~`. But a dash among bare marks is a syllable, so a bullet before a line with no text isn't caught.
 - Digits, in any script, aren't enough for a syllable's text, so a verse number such as `1-`, `۱-` or `(1)-` is refused. But `3ish=` is a syllable, and so is a number with a letter, such as `1a-`.
+- A line that begins with `#` and then directly a digit, in any script, is refused, since `#3` may number a verse. But `# 3` begins a comment, so a line that's numbered that way is skipped.
 
 **A table** defines feet and meters, one on each line:
 

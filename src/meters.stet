@@ -19,7 +19,8 @@ fn name_key(name: Str) -> Text { unicode.name_key(source.as_seen(name)) }
 
 pub fn parse(contents: [u8]) -> List<Meter> {
   var feet = Map<Text, Foot>(), meters = List<Meter>(), defined = Set<(Keyword, Text)>()
-  source.each_content_line(contents, line => {
+  source.each_line(contents, line => {
+    if line.is_blank_or_comment() { return }
     definition = parse_definition(line)
     key = name_key(definition.name)
     if not defined.add((definition.keyword, key)) {

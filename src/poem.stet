@@ -14,12 +14,28 @@ pub fn Verse.marks(self) -> List<Mark> { @syllables.map(syllable => syllable.mar
 
 pub fn parse(contents: [u8]) -> List<Verse> {
   var verses = List<Verse>()
-  source.each_content_line(contents, line => verses.push(parse_verse(line)))
+  source.each_line(contents, line => {
+    if is_numbered(line) {
+      fail line.mistake(
+        "the line begins with # and a number: "
+          + "leave out a verse number, or put a space after the # of a comment"
+      )
+    }
+
+    if not line.is_blank_or_comment() { verses.push(parse_verse(line)) }
+  })
+
   if verses.is_empty() {
     fail Mistake { line_number: none, message: "the poem has no lines" }
   }
 
   verses
+}
+
+// A line that begins like `#3` may be a numbered verse, so it mustn't be skipped as a comment.
+fn is_numbered(line: Line) -> Bool {
+  rest = line.text.strip_prefix("#") else return false
+  rest.chars.first() is some(char) and unicode.is_digit(char)
 }
 
 fn parse_verse(line: Line) -> Verse {

@@ -8,6 +8,8 @@ pub data Mistake { line_number: Int?, message: Text }
 
 pub fn Line.mistake(self, message: Str) -> Mistake { Mistake { line_number: @number, message } }
 
+pub fn Line.is_blank_or_comment(self) -> Bool { @text.is_empty() or @text.starts_with("#") }
+
 // Names a character that a message can't show, or that looks like another.
 pub fn code_point(char: Char) -> Text { "U+{Int(char).hex(4).upper_ascii()}" }
 
@@ -22,12 +24,11 @@ pub fn as_seen(text: Str) -> Text {
   unicode.words(visible).join(" ")
 }
 
-// Passes on the lines that aren't blank or comments, trimmed and without direction marks. Each is
-// handled before the next is looked at, so that the first mistake in the file is the one reported.
-pub fn each_content_line(contents: [u8], handle: fn(Line) fails Mistake) {
+// Passes on the lines, trimmed and without direction marks. Each is handled before the next is
+// looked at, so that the first mistake in the file is the one reported.
+pub fn each_line(contents: [u8], handle: fn(Line) fails Mistake) {
   for index, bytes in contents.lines() {
-    line = Line { number: index + 1, text: unicode.trim(visible_text(bytes, index + 1)) }
-    if not (line.text.is_empty() or line.text.starts_with("#")) { handle(line) }
+    handle(Line { number: index + 1, text: unicode.trim(visible_text(bytes, index + 1)) })
   }
 }
 

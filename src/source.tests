@@ -1,6 +1,6 @@
 fn content_lines(contents: [u8]) -> List<Line> {
   var lines = List<Line>()
-  each_content_line(contents, line => lines.push(line))
+  each_line(contents, line => if not line.is_blank_or_comment() { lines.push(line) })
   lines
 }
 
