@@ -566,6 +566,15 @@ test "a line that's numbered with # isn't skipped" with scenarios {
   )
 }
 
+test "a | that's left out is the table's mistake, and not the poem's" with scenarios {
+  check_refusal(
+    "foot mafāʿilun: -=-=\nmeter Khafīf: =-== --== / mafāʿilun / == | --= / (-)\n",
+    first_line + second_line,
+    "table:2: \"=-== --==\" has marks both together and apart: "
+      + "put | or / between two feet, and write a foot's marks all together or all apart",
+  )
+}
+
 test "a later control character doesn't hide an earlier mistake" with scenarios {
   with_tool(() => {
     write_file("typos", "meter A: =\nmeter B: falun\nmeter C: \u{7}=")
