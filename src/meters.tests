@@ -122,3 +122,33 @@ test "a meter that's written is read back" (first: Choices, rest: List<(Choices,
 
   expect parse("meter A: {parts.join(" / ")}") == [Meter { name: "A", slots }]
 }
+
+test "wherever a foot is written, it's read only if its marks are all together or all apart" (
+  lengths: WrittenFoot,
+) {
+  gap = each(" ", "  ", "\t", "\u{a0}")
+  (before, after) = each(
+    ("foot a: ", "\nmeter A: a"),
+    ("meter A: ", " / =="),
+    ("meter A: == | ", ""),
+    ("meter A: == / ( ", " )"),
+  )
+
+  // Each bit of `spacing` says whether there's a gap after one of the marks.
+  symbols = lengths.first_items(5).map(length => "{length.symbol}")
+  all_apart = 2.pow(symbols.size - 1) - 1
+  for spacing in 0..=all_apart {
+    var written = ""
+    for at, symbol in symbols {
+      written.add(symbol)
+      if (spacing >> at) & 1 == 1 { written.add(gap) }
+    }
+
+    text = "{before}{written}{after}"
+    if spacing == 0 or spacing == all_apart {
+      expect parse(text) == parse("{before}{symbols.join("")}{after}")
+    } else {
+      expect parse(text) fails Mistake { line_number: 1, .. }
+    }
+  }
+}
