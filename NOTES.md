@@ -31,7 +31,6 @@
 - Arabic's ي and Urdu's ی are different letters in a name, though they can look the same.
 - A name ends at its line's first colon. A foot's name can't be just marks, or have `/`, `|` or parentheses in it.
 - A table's feet can't have flexible syllables. Write both feet, as in `=-== | --==`.
-- Spaces between a foot's marks are ignored, so `=- ==` in a table is one foot.
 - A syllable's text can't have a mark in it, so an izafat is written `di- le~` and not `dil-e~`.
 - A word of a poem can't have a dash or a sign from outside ASCII, such as `–`, `−`, `˜`, `⏑`, `‾` or `×`, since it could be meant as a mark. Quotation marks, the usual punctuation of Urdu and Hindi, and signs of transliteration such as `ʿ` are allowed.
 - `_`, a tatweel or Urdu's full stop beside a letter is text, so `di_le~` is one syllable.

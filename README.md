@@ -86,6 +86,7 @@ Both are UTF-8. Blank lines are skipped, and so are comments, which are lines th
     meter Khafīf: fāʿilātun | --== / mafāʿilun / == | --= / (-)
 
 - A foot in a meter is either a name that's defined above it, or its syllables written out.
+- Wherever a foot is written out, its marks are all together, as in `=-==`, or all apart, as in `= - = =`. So `=-== --==`, which has lost its `|`, is refused, and so is `=- ==`. But two feet whose marks are all apart, or all together, are one foot.
 - `/` separates the feet.
 - `|` separates a foot from its permitted substitutions.
 - Parentheses make an optional extra, at the end of the line or between any two feet.

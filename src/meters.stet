@@ -105,6 +105,16 @@ fn parse_lengths(text: Str, line: Line) -> List<Length> {
   }
 
   if lengths.is_empty() { fail line.mistake("a foot has no syllables") }
+
+  // Any other spacing may be two feet with nothing between them.
+  groups = unicode.words(text).size
+  if groups != 1 and groups != lengths.size {
+    fail line.mistake(
+      "\"{text}\" has marks both together and apart: "
+        + "put | or / between two feet, and write a foot's marks all together or all apart"
+    )
+  }
+
   lengths
 }
 
