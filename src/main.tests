@@ -575,6 +575,53 @@ test "a | that's left out is the table's mistake, and not the poem's" with scena
   )
 }
 
+test "invisible characters aren't refused, and only a syllable's own are printed" with scenarios {
+  stdout = """
+    Every line fits 1 meter:
+      Khafīf
+
+    Line 2 fits Khafīf:
+      di- le\u{200c}~ nā= dāñ=  /  tu- jhe~ hu- ā~  /  kyā= hai~
+      - - = =           /  - = - =          /  = =
+
+    Line 4 fits Khafīf:
+      = - = =  /  - = - =  /  = =
+      = - = =  /  - = - =  /  = =
+
+    """
+
+  poem_text = """
+    \u{200b}# Ghalib
+    di- le\u{200c}~ nā=\u{200c} dāñ= \u{200b} tu- jhe~ hu- ā~ kyā= hai~
+    \u{200b}
+    \u{200c}=-== -=\u{200c}-= ==
+    """
+
+  table_text = """
+    \u{200b}
+    \u{200b}meter Khafīf: =-\u{200c}== | --== / -=-= / == | --= / (-)\u{200b}
+    """
+
+  with_tool(() => {
+    write_file("table", table_text)
+    expect run_command("table", input: poem_text) == CommandResult { stdout }
+  })
+}
+
+test "an invisible character doesn't hide a stray dash or a number" with scenarios {
+  (typed, seen) = each(
+    ("di- le~ nā= dāñ= --\u{200c} tu- jhe~ hu- ā~ kyā= hai~", "di- le~ nā= dāñ= -- tu- jhe~"),
+    ("\u{200b}#\u{200c}3 =-== -=-= =", "#3 =-== -=-= ="),
+  )
+
+  with_tool(() => {
+    write_file("table", khafif)
+    result = run_command("--mend table", input: second_line + typed)
+    expect result.exit_code == 2 and result.stderr.starts_with("taqti: standard input:2: ")
+    expect result == run_command("--mend table", input: second_line + seen)
+  })
+}
+
 test "a later control character doesn't hide an earlier mistake" with scenarios {
   with_tool(() => {
     write_file("typos", "meter A: =\nmeter B: falun\nmeter C: \u{7}=")
