@@ -150,13 +150,12 @@ test "punctuation that's typed between a line's words never becomes a syllable" 
   }
 }
 
-test "a word with an invisible character is refused, or read as it looks" {
+test "a word with an invisible character is read as it looks" {
   keys = ["", "x", "a", ";", "=", "-"]
   before = keys[each(0..keys.size)] + keys[each(0..keys.size)]
   after = keys[each(0..keys.size)] + "="
   for unseen in "\u{200b}\u{200c}\u{200d}\u{2060}\u{fe0f}\u{34f}\u{3164}".chars {
-    marks = marks_in("{before}{unseen}{after}")
-    expect marks is none or marks == marks_in("{before}{after}")
+    expect marks_in("{before}{unseen}{after}") == marks_in("{before}{after}")
   }
 }
 
