@@ -18,6 +18,7 @@
 11. A suggestion never counts as a fit. The usual report and the exit code are the same with `--mend` as without.
 12. The heading and the exit code are the same with `--brief` as without.
 13. Every line of my poem is either shown in the report or counted as left out, and never both.
+14. A non-joiner, a zero-width space or the like never changes whether my files are accepted, or how a line scans.
 
 ## Other rules
 - Meters are shown in the table's order, and a line's fits come before its failures.
@@ -37,6 +38,8 @@
 - A syllable's text needs a letter, a vowel sign or an apostrophe, so `_=` and `.=` are refused. A tatweel or an accent by itself doesn't count.
 - A word of a poem that shows only marks and `x`, with at least one `x`, is refused. Handbooks use `x` for a flexible syllable, and it would otherwise be taken as text. That holds even where `x-` means خ, so write `kh-` or `;x-`.
 - Invisible direction marks are ignored. Control characters other than tabs and LF or CR LF line endings are refused.
+- The invisible characters of rule 14 are Unicode's default ignorable ones, apart from the soft hyphen and direction marks. They don't part two words or two marks, or a CR from its LF.
+- An invisible character belongs to a syllable's text if it comes before the mark, in a word with some text that can be seen. It belongs to a name if it's inside the name or touches it. A refusal quotes those, and leaves out the others.
 - With `--mend`, a poem that has no meter is followed by its nearest meters, which need the fewest changes over all the lines. Then come the mends of each line that doesn't fit them, meter by meter.
 - A change turns a long syllable short or a short one long, drops any syllable, or adds a long or a short one. Flexible readings, substitutions and extras are free.
 - A line's first ten mends are listed, and then `and more` if it has others. A line that needs four changes or more gets only their number.

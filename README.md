@@ -73,6 +73,8 @@ For a line that doesn't fit, the time grows with its length times the meter's. T
 
 Both are UTF-8. Blank lines are skipped, and so are comments, which are lines that begin with `#`.
 
+An invisible character, such as a non-joiner (U+200C) or a zero-width space (U+200B), never changes whether a file is accepted, or how a line scans. A syllable's text and a name are printed with those that they have, and the others aren't printed. A soft hyphen isn't one of these, since it can be seen, and is refused except in a name or a comment.
+
 **A poem** has one line of verse on each line. The marks are `=` for long, `-` for short and `~` for flexible. Write each syllable, in any script, followed by its mark, with spaces between syllables. Marks with no text can run together, as in `-~== -~-~ =~`. Only those three characters are marks. A sign that looks like one, such as a word processor's dash, is refused, but a letter is text, so `u=` is one long syllable.
 
 - In a line where any syllable has text, a word that's only dashes, such as `-` or `--`, is refused, since it may be punctuation or a bullet. Other bare marks can be mixed with text, as in `=-== -=-= kyā= hai~`. But a dash among bare marks is a syllable, so a bullet before a line with no text isn't caught.

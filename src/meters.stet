@@ -43,12 +43,12 @@ pub fn parse(contents: [u8]) -> List<Meter> {
 fn parse_definition(line: Line) -> Definition {
   (head, rest) = line.text.cut(':')
   (word, spaced_name) = unicode.split_prefix_where(head, char => not char.is_space())
-  (some(keyword), some(body)) = (Keyword.from_name(word), rest)
+  (some(keyword), some(body)) = (Keyword.from_name(source.without_invisibles(word)), rest)
     else fail line.mistake(`expected "foot NAME: SYLLABLES" or "meter NAME: FEET"`)
 
-  name = unicode.words(spaced_name).join(" ")
+  name = unicode.words(source.trim(spaced_name)).join(" ")
   if source.as_seen(name).is_empty() { fail line.mistake("the {keyword.name} has no name") }
-  Definition { keyword, name, body: unicode.trim(body) }
+  Definition { keyword, name, body }
 }
 
 fn parse_named_foot(definition: Definition, line: Line) -> Foot {
@@ -61,7 +61,7 @@ fn parse_named_foot(definition: Definition, line: Line) -> Foot {
 }
 
 fn parse_meter(definition: Definition, feet: NamedFeet, line: Line) -> Meter {
-  slots = definition.body.split('/').map(part => parse_slot(unicode.trim(part), feet, line))
+  slots = definition.body.split('/').map(part => parse_slot(part, feet, line))
   if slots.all(slot => slot.is_optional()) {
     fail line.mistake("a meter needs a foot that isn't optional")
   }
@@ -70,8 +70,9 @@ fn parse_meter(definition: Definition, feet: NamedFeet, line: Line) -> Meter {
 }
 
 fn parse_slot(text: Str, feet: NamedFeet, line: Line) -> Slot {
-  if text.starts_with("(") and text.ends_with(")") {
-    choices = parse_choices(text[1..text.size - 1], feet, line)
+  seen = unicode.trim_where(text, char => source.is_blank(char))
+  if seen.starts_with("(") and seen.ends_with(")") {
+    choices = parse_choices(seen[1..seen.size - 1], feet, line)
     extras = choices.map(foot => Foot { ..foot, is_extra: true })
 
     // The empty foot comes first, so that an extra is used only when it's needed.
@@ -82,7 +83,7 @@ fn parse_slot(text: Str, feet: NamedFeet, line: Line) -> Slot {
 }
 
 fn parse_choices(text: Str, feet: NamedFeet, line: Line) -> List<Foot> {
-  text.split('|').map(choice => parse_foot(unicode.trim(choice), feet, line))
+  text.split('|').map(choice => parse_foot(source.trim(choice), feet, line))
 }
 
 fn parse_foot(text: Str, feet: NamedFeet, line: Line) -> Foot {
@@ -94,7 +95,8 @@ fn parse_foot(text: Str, feet: NamedFeet, line: Line) -> Foot {
   feet.get(name_key(text)) else fail line.mistake("no foot named \"{text}\" is defined above")
 }
 
-fn parse_lengths(text: Str, line: Line) -> List<Length> {
+fn parse_lengths(typed: Str, line: Line) -> List<Length> {
+  text = source.without_invisibles(source.trim(typed))
   var lengths = List<Length>()
   for char in text.chars {
     if char.is_space() { continue }
@@ -119,5 +121,5 @@ fn parse_lengths(text: Str, line: Line) -> List<Length> {
 }
 
 fn is_all_marks(text: Str) -> Bool {
-  text.chars.all(char => char.is_space() or Mark.of_symbol(char) is not none)
+  text.chars.all(char => source.is_blank(char) or Mark.of_symbol(char) is not none)
 }

@@ -15,14 +15,14 @@ pub fn Verse.marks(self) -> List<Mark> { @syllables.map(syllable => syllable.mar
 pub fn parse(contents: [u8]) -> List<Verse> {
   var verses = List<Verse>()
   source.each_line(contents, line => {
-    if is_numbered(line) {
+    if not line.is_blank_or_comment() {
+      verses.push(parse_verse(line))
+    } else if is_numbered(line) {
       fail line.mistake(
         "the line begins with # and a number: "
           + "leave out a verse number, or put a space after the # of a comment"
       )
     }
-
-    if not line.is_blank_or_comment() { verses.push(parse_verse(line)) }
   })
 
   if verses.is_empty() {
@@ -33,9 +33,10 @@ pub fn parse(contents: [u8]) -> List<Verse> {
 }
 
 // A line that begins like `#3` may be a numbered verse, so it mustn't be skipped as a comment.
-fn is_numbered(line: Line) -> Bool {
-  rest = line.text.strip_prefix("#") else return false
-  rest.chars.first() is some(char) and unicode.is_digit(char)
+fn is_numbered(comment: Line) -> Bool {
+  (_, some(rest)) = comment.text.cut('#') else return false
+  rest.chars.first_where(char => not source.is_invisible(char)) is some(first)
+    and unicode.is_digit(first)
 }
 
 fn parse_verse(line: Line) -> Verse {
@@ -44,7 +45,7 @@ fn parse_verse(line: Line) -> Verse {
   has_text = syllables.any(syllable => not syllable.text.is_empty())
   if has_text and words.first_where(word => is_only_dashes(word)) is some(dashes) {
     fail line.mistake(
-      "\"{dashes}\" is only dashes, in a line that has text: "
+      "{quoted(dashes)} is only dashes, in a line that has text: "
         + "leave out punctuation, and give a short syllable its text, as in d-"
     )
   }
@@ -53,8 +54,11 @@ fn parse_verse(line: Line) -> Verse {
 }
 
 // Among words that have text, this may be punctuation or a bullet, and not short syllables.
-fn is_only_dashes(word: Str) -> Bool { word.chars.all(char => char == '-') }
+fn is_only_dashes(word: Str) -> Bool {
+  word.has('-') and word.chars.all(char => char == '-' or source.is_invisible(char))
+}
 
+// A word that's only invisible characters has no syllables.
 fn parse_word(word: Str, line: Line) -> List<Syllable> {
   // Each mark that's typed in the word is one syllable, in order.
   claim if succeeds {
@@ -63,34 +67,34 @@ fn parse_word(word: Str, line: Line) -> List<Syllable> {
   }
 
   if has_x_for_mark(word) {
-    fail line.mistake("\"{word}\" has an x for a mark: write ~ for a flexible syllable")
+    fail line.mistake("{quoted(word)} has an x for a mark: write ~ for a flexible syllable")
   }
 
   if word.chars.first_where(char => not can_be_in_word(char)) is some(char) {
     fail line.mistake(
-      "\"{word}\" has {source.code_point(char)}, which isn't a mark or a letter: write =, - or ~"
+      "{quoted(word)} has {source.code_point(char)}, which isn't a mark or a letter: write =, - or ~"
     )
   }
 
-  (text, symbols) = unicode.split_suffix_where(word, char => is_mark(char))
+  (text, symbols) = split_text_from_marks(word)
   marks = symbols.char_list().filter_map(symbol => Mark.of_symbol(symbol))
-  if marks.is_empty() {
-    fail line.mistake("\"{word}\" has to end with a mark: =, - or ~")
+  if marks.is_empty() and not text.is_empty() {
+    fail line.mistake("{quoted(word)} has to end with a mark: =, - or ~")
   }
 
   if text.chars.any(char => is_mark(char)) or (not text.is_empty() and marks.size > 1) {
-    fail line.mistake("\"{word}\" has more than one mark: put a space between syllables")
+    fail line.mistake("{quoted(word)} has more than one mark: put a space between syllables")
   }
 
   if not text.is_empty() and not text.chars.any(char => can_spell(char)) {
     if text.chars.any(char => unicode.is_digit(char)) {
       fail line.mistake(
-        "\"{word}\" has a number and no letter: "
+        "{quoted(word)} has a number and no letter: "
           + "leave out a verse number, and spell a syllable with a letter"
       )
     }
 
-    fail line.mistake("\"{word}\" has no letter before its mark: a mark is =, - or ~")
+    fail line.mistake("{quoted(word)} has no letter before its mark: a mark is =, - or ~")
   }
 
   prove text == word[..text.size] and symbols == word[text.size..]
@@ -100,6 +104,21 @@ fn parse_word(word: Str, line: Line) -> List<Syllable> {
 
   prove text.char_list().filter_map(char => Mark.of_symbol(char)).is_empty()
   marks.map(mark => Syllable { text, mark })
+}
+
+// Cuts a word before the marks that end it. Invisible characters are part of its text only if they
+// come before those marks, and the text has something that can be seen.
+fn split_text_from_marks(word: Str) -> (Str, Str) {
+  (seen, ending) =
+    unicode.split_suffix_where(word, char => is_mark(char) or source.is_invisible(char))
+  (unseen, _) = unicode.split_prefix_where(ending, char => source.is_invisible(char))
+  size = if seen.is_empty() { 0 } else { seen.size + unseen.size }
+  (word[..size], word[size..])
+}
+
+fn quoted(word: Str) -> Text {
+  (text, symbols) = split_text_from_marks(word)
+  "\"{text}{source.without_invisibles(symbols)}\""
 }
 
 fn is_mark(char: Char) -> Bool { Mark.of_symbol(char) is not none }
@@ -124,7 +143,7 @@ fn can_be_in_word(char: Char) -> Bool {
     :uppercase_letter | :lowercase_letter | :titlecase_letter | :other_letter => true
     :decimal_number | :nonspacing_mark | :spacing_mark => true
     :modifier_letter => unicode.script(char) != :common
-    else => unicode.is_default_ignorable(char) and char != '\u{ad}'  // A soft hyphen can be seen.
+    else => source.is_invisible(char)
   }
 }
 
@@ -133,7 +152,7 @@ fn can_be_in_word(char: Char) -> Bool {
 // and so are digits, since they may be a verse number.
 fn can_spell(char: Char) -> Bool {
   if char is '\'' | '`' | '‘' | '’' | 'ʻ' | 'ʼ' | 'ʾ' | 'ʿ' { return true }
-  if unicode.is_default_ignorable(char) { return false }
+  if source.is_invisible(char) { return false }
   match unicode.category(char) {
     :uppercase_letter | :lowercase_letter | :titlecase_letter | :other_letter => true
     :nonspacing_mark | :spacing_mark => not is_accent(char)

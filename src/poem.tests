@@ -58,11 +58,15 @@ test "a line or a tie between two syllables doesn't make them one" {
   }
 }
 
-test "punctuation or an invisible character isn't taken for a syllable's text" {
+test "punctuation isn't taken for a syllable's text" {
   // After the ASCII ones come the tatweel and Urdu's full stop, which both look like dashes.
-  text = each("_", ".", "+", "^", "/", "|", "__", "\u{640}", "\u{6d4}", "\u{200b}", "\u{fe0f}")
+  text = each("_", ".", "+", "^", "/", "|", "__", "\u{640}", "\u{6d4}", "_\u{200b}", "_\u{fe0f}")
   expect mistake_in("= {text}= =")
     == "1: \"{text}=\" has no letter before its mark: a mark is =, - or ~"
+}
+
+test "an invisible character isn't taken for a syllable's text" {
+  expect parse("= {each("\u{200b}", "\u{fe0f}")}= -") == parse("= = -")
 }
 
 test "a syllable's text can be in any script, with punctuation beside it" {
@@ -125,8 +129,15 @@ test "whatever is typed, a line that's accepted has lost nothing" (words: List<L
     syllables = verses[0].syllables
     expect syllables.size == line.count("=") + line.count("-") + line.count("~")
     expect syllables.map(syllable => "{syllable.text}{syllable.mark.symbol}").join("")
-      == unicode.words(line).join("")
+      == unicode.words(line).map(word => as_printed(word)).join("")
   }
+}
+
+// Only a syllable's text keeps its invisible characters.
+fn as_printed(word: Str) -> Text {
+  (text, rest) = unicode.split_prefix_where(word, char => char is not '=' | '-' | '~')
+  marks = unicode.split_where(rest, char => unicode.is_default_ignorable(char)).join("")
+  if text.chars.all(char => unicode.is_default_ignorable(char)) { marks } else { "{text}{marks}" }
 }
 
 fn marks_in(line: Str) -> List<Mark>? {
@@ -193,6 +204,11 @@ test "in all of Unicode, no accent that scripts share is a syllable's text, unle
   coptic_thousands = '\u{102e0}'  // Unicode files it with Arabic's vowel signs.
   arabic = unicode.property_ranges("scx=Arabic") else panic("Arabic is a script")
   for sign in every_sign().filter(sign => unicode.script(sign) == :inherited) {
+    if unicode.is_default_ignorable(sign) {
+      expect parse("{sign}=") == parse("=")
+      continue
+    }
+
     is_arabic = arabic.chunks(2).any(range => range[0] <= Int(sign) <= range[1])
     expect (marks_in("{sign}=") is not none) == (is_arabic and sign != coptic_thousands)
   }
