@@ -1,8 +1,7 @@
 # Notes
 
 ## Open questions
-- **Does a line scan if it fits only a meter that the rest of the poem doesn't?** The ticket for `--brief` doesn't say. It doesn't scan, since it may be the very line to correct, and rule 8 has that line shown failing. A line scans when the full report has no failure for it.
-- **Should `--mend` give the mends of a line that `--brief` left out?** The nearest meter may not be the one that most lines fit. With the meters `===` and `====`, and the lines `===`, `=====` and `=====`, the first line scans, but needs a change to fit the nearest meter. It's counted as left out, and still gets its mends: dropping them would break rule 10, and showing it in the report only with `--mend` would break rule 11. So rule 13 is about the report, and not what `--mend` adds.
+None.
 
 ## Rules that must always hold
 1. Only a syllable that I marked flexible may change its length.
@@ -34,7 +33,7 @@
 - A table's feet can't have flexible syllables. Write both feet, as in `=-== | --==`.
 - A syllable's text can't have a mark in it, so an izafat is written `di- le~` and not `dil-e~`.
 - A word of a poem can't have a dash or a sign from outside ASCII, such as `–`, `−`, `˜`, `⏑`, `‾` or `×`, since it could be meant as a mark. Quotation marks, the usual punctuation of Urdu and Hindi, and signs of transliteration such as `ʿ` are allowed.
-- `_`, a tatweel or Urdu's full stop beside a letter is text, so `di_le~` is one syllable.
+- `_`, `/`, a tatweel or Urdu's full stop beside a letter is text, so `di_le~` and `di/le~` are each one syllable.
 - A syllable's text needs a letter, a vowel sign or an apostrophe, so `_=` and `.=` are refused. A tatweel or an accent by itself doesn't count.
 - A word of a poem that shows only marks and `x`, with at least one `x`, is refused. Handbooks use `x` for a flexible syllable, and it would otherwise be taken as text. That holds even where `x-` means خ, so write `kh-` or `;x-`.
 - Invisible direction marks are ignored. Control characters other than tabs and LF or CR LF line endings are refused.
@@ -46,5 +45,6 @@
 - Changes at different places make different mends, even if the marks come out the same. A mend that several readings of the meter allow is listed once.
 - Two mends are ordered by where they first differ: a turn, a drop, an added long, an added short, and last a syllable left as it is.
 - With `--brief`, a line that has no failure in the full report is left out. Any other line keeps all its paragraphs, fits included, and its number.
+- A line that fits only some other meter is shown by `--brief`. A line that's left out is counted, and still gets its mends for a nearest meter, so rule 13 is about the report, and not what `--mend` adds.
 - A brief report ends by counting the lines that were left out, unless there are none. Blank lines and comments aren't counted. What `--mend` adds comes after that.
 - A count of 1,000 or more has commas, as in `10,000 changes` and `1,200 lines scan`. A line's or a syllable's number has none.

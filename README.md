@@ -93,6 +93,8 @@ An invisible character, such as a non-joiner (U+200C) or a zero-width space (U+2
 - `|` separates a foot from its permitted substitutions.
 - Parentheses make an optional extra, at the end of the line or between any two feet.
 
+A flexible syllable may fill a short extra, as a closing `hā= e~` has to. So beware that a line with a syllable too many can fit: `ā= khi- ris= dar= d- kī~ da- vā= kyā= hai~ jī~` fits Khafīf, with `jī~` as its `(-)`. Marking the last syllable long, as in `jī=`, prevents that at the line's end.
+
 examples/meters.txt has 14 common meters to start from.
 
 ## What's proved
@@ -134,6 +136,7 @@ The proofs don't say that a run will finish. src/reading.stet and the tops of sr
 ## What's only tested
 
 - Reading the command line, and the rest of reading the two files: splitting them into lines and words, each line's number, a syllable's text, all of the table's notation, what's refused, and that the first mistake is the one reported.
+- That invisible characters never change an answer. Files with them are compared with the same files without.
 - The heading's first line, and all that's written in a paragraph. On drawn tables and poems, and for a slip at each syllable of each example meter, the output is read back and compared with a model that lists every form of a meter. That covers each syllable's text and mark, the feet, and a failure's number and brackets.
 - How the count of lines left out is written. On the same tables and poems, a brief report is compared with the full one, with the lines that have no failure struck out.
 - How the mends that were found are written: the numbers of changes, each row and `and more`. On the same tables and poems, all that `--mend` adds is compared with a model that tries every way to make up to three changes.

@@ -1,5 +1,7 @@
 # Reviews
 
+The owner has settled questions 1 to 8 below. README.md and NOTES.md give the rules that hold now.
+
 ## 2027-01-07, at 6b83964
 
 **No bug found.**

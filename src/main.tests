@@ -576,6 +576,45 @@ test "a | that's left out is the table's mistake, and not the poem's" with scena
   )
 }
 
+test "comments, bare marks, spaced feet and digits beside letters are still read" with scenarios {
+  poem_text = """
+    # 3 =-== -=-= =
+    #dil= -
+    =-== -=-= kyā= hai~
+    = - = = - = - = = =
+    3ish= q- kī~ bā= t- hai~ na- ī~ yā= ro~
+    """
+
+  check_brief(
+    "--brief",
+    "#1 in the handbook\nmeter Khafīf: = - = = | - - = = / -=-= / == | --= / (-)\n",
+    poem_text,
+    CommandResult {
+      stdout: "Every line fits 1 meter:\n  Khafīf\n\n3 lines scan, and aren't shown.\n",
+    },
+  )
+}
+
+test "a syllable too many can fill a short extra, unless it's marked long" with scenarios {
+  stdout = """
+    No meter fits every line.
+
+    Line 1 fits Khafīf:
+      ā= khi- ris= dar=  /  d- kī~ da- vā=  /  kyā= hai~  /  jī~
+      = - = =            /  - = - =         /  = =        /  (-)
+
+    Line 2 fails Khafīf at syllable 11: it's long, and only a short one can come here.
+      ā= khi- ris= dar= d- kī~ da- vā= kyā= hai~ [jī=]
+
+    """
+
+  with_tool(() => {
+    write_file("table", khafif)
+    input = "{second_line.trim()} jī~\n{second_line.trim()} jī=\n"
+    expect run_command("table", input: input) == CommandResult { exit_code: 1, stdout }
+  })
+}
+
 test "invisible characters aren't refused, and only a syllable's own are printed" with scenarios {
   stdout = """
     Every line fits 1 meter:

@@ -70,7 +70,21 @@ test "an invisible character isn't taken for a syllable's text" {
 }
 
 test "a syllable's text can be in any script, with punctuation beside it" {
-  text = each("ʿish", "ʿ", "'", "’", "\u{650}", "کـ", "ہے۔", "दिल", "“kyā?”", "[a]", ";xaa", "3ish")
+  text = each(
+    "ʿish",
+    "ʿ",
+    "'",
+    "’",
+    "\u{650}",
+    "کـ",
+    "ہے۔",
+    "दिल",
+    "“kyā?”",
+    "[a]",
+    ";xaa",
+    "3ish",
+    "di/le",
+  )
   expect parse("{text}~")[0].syllables == [Syllable { text, mark: :flexible }]
 }
 
