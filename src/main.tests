@@ -1,27 +1,47 @@
 // These tests run the real main on a simulated machine.
 import tasks
 import unicode
-import server/scenarios { CommandResult, run_command, start_command, write_file }
+import server/scenarios { CommandResult, run_command, start_command }
 import ./drawn
 import ./printout
 
 const example_table: [u8] = embed "../examples/meters.txt"
 const example_poem: [u8] = embed "../examples/ghalib.txt"
 const small_table = "meter A: == / - / (-)\nmeter B: =- | -- / -\n"
+const khafif_table = "meter Khafīf: =-== | --== / -=-= / == | --= / (-)\n"
+const khafif_and_ramal = khafif_table + "meter Ramal: =-== / =-== / =-== / =-= / (-)"
 
-fn with_tool(scene: fn()) {
-  scenarios.run(main, autostart: false, files: [("table", small_table)], scene)
+// Ghalib's first couplet, which is in Khafif, and its second line with the `d-` lost.
+const first_line = "di- le~ nā= dāñ= tu- jhe~ hu- ā~ kyā= hai~"
+const second_line = "ā= khi- ris= dar= d- kī~ da- vā= kyā= hai~"
+const slipped_line = "ā= khi- ris= dar= kī~ da- vā= kyā= hai~"
+
+// Plays a scene on a simulated machine that has the command and these files.
+fn with_files(files: [(Str, [u8])], scene: fn()) {
+  scenarios.run(main, autostart: false, files: files, scene)
+}
+
+// Runs `taqti OPTIONS table poem`.
+fn run_on_files(table_file: [u8], poem_file: [u8], options: Str = "") -> CommandResult {
+  run_once("{options} table poem", [("table", table_file), ("poem", poem_file)])
+}
+
+// Runs `taqti OPTIONS table`, with the poem as its standard input.
+fn run_on_input(table_file: [u8], input: [u8], options: Str = "") -> CommandResult {
+  run_once("{options} table", [("table", table_file)], input)
+}
+
+fn run_once(arguments: Str, files: [(Str, [u8])], input: [u8] = []) -> CommandResult {
+  var result: CommandResult? = none
+  with_files(files, () => { result = run_command(arguments, input: input) })
+  result else panic("the scene is played")
 }
 
 test "Ghalib's ghazal is in Khafif" with scenarios {
-  with_tool(() => {
-    write_file("table", example_table)
-    write_file("poem", example_poem)
-    result = run_command("table poem")
-    expect result.exit_code == 0
-    expect result.stdout.starts_with("Every line fits 1 meter:\n  Khafīf musaddas makhbūn\n\n")
-    expect result.stdout.count("fits Khafīf") == 4
-  })
+  result = run_on_files(example_table, example_poem)
+  expect result.exit_code == 0
+  expect result.stdout.starts_with("Every line fits 1 meter:\n  Khafīf musaddas makhbūn\n\n")
+  expect result.stdout.count("fits Khafīf") == 4
 }
 
 test "when several meters fit, all are shown" with scenarios {
@@ -40,9 +60,7 @@ test "when several meters fit, all are shown" with scenarios {
 
     """
 
-  with_tool(() => {
-    expect run_command("table", input: "a= b~ c-") == CommandResult { stdout }
-  })
+  expect run_on_input(small_table, "a= b~ c-") == CommandResult { stdout }
 }
 
 test "a poem with a line that fails has no meter, and exits with 1" with scenarios {
@@ -58,19 +76,14 @@ test "a poem with a line that fails has no meter, and exits with 1" with scenari
 
     """
 
-  with_tool(() => {
-    expect run_command("table", input: "==-\n\n===\n") == CommandResult { exit_code: 1, stdout }
-  })
+  expect run_on_input(small_table, "==-\n\n===\n") == CommandResult { exit_code: 1, stdout }
 }
 
 fn check_printout(table_file: [u8], all: [Meter], lines: [drawn.Line]) {
-  with_tool(() => {
-    write_file("table", table_file)
-    result = run_command("table", input: drawn.poem_file(lines))
-    expect result.stderr == ""
-    expect printout.read_back(result.stdout) == printout.expected(all, lines)
-    expect result.exit_code == if printout.shared_meters(all, lines).is_empty() { 1 } else { 0 }
-  })
+  result = run_on_input(table_file, drawn.poem_file(lines))
+  expect result.stderr == ""
+  expect printout.read_back(result.stdout) == printout.expected(all, lines)
+  expect result.exit_code == if printout.shared_meters(all, lines).is_empty() { 1 } else { 0 }
 }
 
 test "what's printed reads back as the model says" (input: drawn.Input) with scenarios {
@@ -82,19 +95,10 @@ test "a slip at any syllable of a real meter reads back as the model says" with 
   check_printout(example_table, all, drawn.every_slip(all[each(0..all.size)]))
 }
 
-const two_meters = """
-  meter Khafīf: =-== | --== / -=-= / == | --= / (-)
-  meter Ramal: =-== / =-== / =-== / =-= / (-)
-  """
-
 // Checks what --mend prints after the usual report.
 fn check_mends(table_text: Str, poem_text: Str, mends: Str) {
-  with_tool(() => {
-    write_file("table", table_text)
-    write_file("poem", poem_text)
-    stdout = run_command("table poem").stdout + "\n{mends}"
-    expect run_command("--mend table poem") == CommandResult { exit_code: 1, stdout }
-  })
+  stdout = run_on_files(table_text, poem_text).stdout + "\n{mends}"
+  expect run_on_files(table_text, poem_text, "--mend") == CommandResult { exit_code: 1, stdout }
 }
 
 test "--mend goes on to the nearest meters, and the changes that each line needs" with scenarios {
@@ -124,11 +128,7 @@ test "each way to mend a slip is shown in its place" with scenarios {
 
     """
 
-  check_mends(
-    two_meters,
-    "di- le~ nā= dāñ= tu- jhe~ hu- ā~ kyā= hai~\nā= khi- ris= dar= kī~ da- vā= kyā= hai~",
-    mends,
-  )
+  check_mends(khafif_and_ramal, "{first_line}\n{slipped_line}", mends)
 }
 
 test "the nearest meter may not be the one that the line is shown failing" with scenarios {
@@ -142,7 +142,7 @@ test "the nearest meter may not be the one that the line is shown failing" with 
 
     """
 
-  check_mends(two_meters, "ā= khi- ris= dar= kī~ da- vā= kyā= hai~", mends)
+  check_mends(khafif_and_ramal, slipped_line, mends)
 }
 
 test "the mends are given meter by meter, in the table's order" with scenarios {
@@ -245,25 +245,18 @@ test "Urdu syllables in a mend stay in their places" with scenarios {
 }
 
 test "--mend changes nothing for a poem that has a meter, or is refused" with scenarios {
-  (input, exit_code) =
-    each(("ā= khi- ris= dar= d- kī~ da- vā= kyā= hai~", 0), ("=-== -=-= =\ndil nā=", 2), ("", 2))
-  with_tool(() => {
-    write_file("table", two_meters)
-    result = run_command("--mend table", input: input)
-    expect result == run_command("table", input: input) and result.exit_code == exit_code
-  })
+  (input, exit_code) = each((second_line, 0), ("=-== -=-= =\ndil nā=", 2), ("", 2))
+  result = run_on_input(khafif_and_ramal, input, "--mend")
+  expect result == run_on_input(khafif_and_ramal, input) and result.exit_code == exit_code
 }
 
 fn check_mends_printout(table_file: [u8], all: [Meter], lines: [drawn.Line]) {
-  with_tool(() => {
-    write_file("table", table_file)
-    write_file("poem", drawn.poem_file(lines))
-    usual = run_command("table poem")
-    result = run_command("--mend table poem")
-    expect result.exit_code == usual.exit_code and result.stderr == ""
-    added = result.stdout.strip_prefix(usual.stdout) else panic("the usual report comes first")
-    expect printout.as_displayed(added.lines()) == printout.expected_mends(all, lines)
-  })
+  poem_file = drawn.poem_file(lines)
+  usual = run_on_files(table_file, poem_file)
+  result = run_on_files(table_file, poem_file, "--mend")
+  expect result.exit_code == usual.exit_code and result.stderr == ""
+  added = result.stdout.strip_prefix(usual.stdout) else panic("the usual report comes first")
+  expect printout.as_displayed(added.lines()) == printout.expected_mends(all, lines)
 }
 
 test "--mend adds just what the model says" (input: drawn.Input) with scenarios {
@@ -278,17 +271,13 @@ test "a slip at any syllable of a real meter is mended as the model says" with s
 const three_meters = "meter A: =- / ==\nmeter B: == / -=\nmeter C: =- / -="
 
 fn check_brief(options: Str, table_text: Str, poem_text: Str, expected: CommandResult) {
-  with_tool(() => {
-    write_file("table", table_text)
-    write_file("poem", poem_text)
-    expect run_command("{options} table poem") == expected
-    expect run_command("{options} table", input: poem_text) == expected
-  })
+  expect run_on_files(table_text, poem_text, options) == expected
+  expect run_on_input(table_text, poem_text, options) == expected
 }
 
 test "--brief gives a poem that has a meter only its heading and a count" with scenarios {
   poem_text = example_poem.utf8() else panic("the example is text")
-  check_brief("--brief", two_meters, poem_text, CommandResult {
+  check_brief("--brief", khafif_and_ramal, poem_text, CommandResult {
     stdout: "Every line fits 1 meter:\n  Khafīf\n\n4 lines scan, and aren't shown.\n",
   })
 
@@ -300,8 +289,8 @@ test "--brief gives a poem that has a meter only its heading and a count" with s
 test "--brief shows the faulty line by its number in the file, and counts the rest" with scenarios {
   poem_text = """
     # Ghalib
-    di- le~ nā= dāñ= tu- jhe~ hu- ā~ kyā= hai~
-    ā= khi- ris= dar= d- kī~ da- vā= kyā= hai~
+    {first_line}
+    {second_line}
 
     ham= haiñ~ mush= tāq= aur= vo~ be= zār=
     yā= i- lā= hī~ ye~ mā= j- rā= kyā= hai~
@@ -317,7 +306,7 @@ test "--brief shows the faulty line by its number in the file, and counts the re
 
     """
 
-  check_brief("--brief", two_meters, poem_text, CommandResult { exit_code: 1, stdout })
+  check_brief("--brief", khafif_and_ramal, poem_text, CommandResult { exit_code: 1, stdout })
 }
 
 test "--brief has no count if no line scans" with scenarios {
@@ -407,24 +396,22 @@ test "mends follow the count, with the options in either order" with scenarios {
 
   check_brief(
     each("--brief --mend", "--mend --brief"),
-    two_meters,
-    "di- le~ nā= dāñ= tu- jhe~ hu- ā~ kyā= hai~\nā= khi- ris= dar= kī~ da- vā= kyā= hai~",
+    khafif_and_ramal,
+    "{first_line}\n{slipped_line}",
     CommandResult { exit_code: 1, stdout },
   )
 }
 
 test "a line that's left out still gets its mends for a nearest meter" with scenarios {
-  with_tool(() => {
-    write_file("table", "meter A: ===\nmeter B: ====")
-    expect run_command("--brief --mend table", input: "===\n=====\n=====").stdout.contains("""
-      1 line scans, and isn't shown.
+  result = run_on_input("meter A: ===\nmeter B: ====", "===\n=====\n=====", "--brief --mend")
+  expect result.stdout.contains("""
+    1 line scans, and isn't shown.
 
-      The poem is 3 changes away from 1 meter:
-        B
+    The poem is 3 changes away from 1 meter:
+      B
 
-      Line 1 needs 1 change to fit B:
-      """)
-  })
+    Line 1 needs 1 change to fit B:
+    """)
 }
 
 test "a large count of lines that scan has commas" with scenarios {
@@ -452,31 +439,22 @@ test "a large count of lines that scan has commas" with scenarios {
 }
 
 test "--brief changes nothing for a poem that's refused" with scenarios {
-  with_tool(() => {
-    write_file("table", two_meters)
-    write_file(
-      "poem",
-      "di- le~ nā= dāñ= tu- jhe~ hu- ā~ kyā= hai~\nā= khi- ris dar= d- kī~ da- vā= kyā= hai~",
-    )
-    expect run_command("--brief table poem")
-      == refusal(`poem:2: "ris" has to end with a mark: =, - or ~`)
-    expect run_command("--brief table", input: "# no lines")
-      == refusal("standard input: the poem has no lines")
-  })
+  poem_text = "{first_line}\nā= khi- ris dar= d- kī~ da- vā= kyā= hai~"
+  expect run_on_files(khafif_and_ramal, poem_text, "--brief")
+    == refusal(`poem:2: "ris" has to end with a mark: =, - or ~`)
+  expect run_on_input(khafif_and_ramal, "# no lines", "--brief")
+    == refusal("standard input: the poem has no lines")
 }
 
 fn check_brief_printout(table_file: [u8], lines: [drawn.Line]) {
-  with_tool(() => {
-    write_file("table", table_file)
-    write_file("poem", drawn.poem_file(lines))
-    full = run_command("table poem")
-    brief = printout.expected_brief(full.stdout, lines)
-    expect run_command("--brief table poem") == CommandResult { ..full, stdout: brief }
+  poem_file = drawn.poem_file(lines)
+  full = run_on_files(table_file, poem_file)
+  brief = printout.expected_brief(full.stdout, lines)
+  expect run_on_files(table_file, poem_file, "--brief") == CommandResult { ..full, stdout: brief }
 
-    mends = run_command("--mend table poem").stdout[full.stdout.size..]
-    expect run_command("--brief --mend table poem")
-      == CommandResult { ..full, stdout: brief + mends }
-  })
+  mends = run_on_files(table_file, poem_file, "--mend").stdout[full.stdout.size..]
+  expect run_on_files(table_file, poem_file, "--brief --mend")
+    == CommandResult { ..full, stdout: brief + mends }
 }
 
 test "--brief strikes out just the lines with no failure" (input: drawn.Input) with scenarios {
@@ -493,9 +471,9 @@ fn refusal(message: Str) -> CommandResult {
 }
 
 test "bad input exits with 2, names its place, and prints no results" with scenarios {
-  with_tool(() => {
-    write_file("typo", "meter A: =\nmeter B: falun")
-    write_file("utf16", [u8(0xff), 0xfe, '=', 0])
+  utf16 = [u8(0xff), 0xfe, '=', 0]
+  typo = "meter A: =\nmeter B: falun"
+  with_files([("table", small_table), ("typo", typo), ("utf16", utf16)], () => {
     expect run_command("typo", input: "=")
       == refusal(`typo:2: no foot named "falun" is defined above`)
     expect run_command("table", input: "==-\ndil")
@@ -508,41 +486,28 @@ test "bad input exits with 2, names its place, and prints no results" with scena
 }
 
 test "an en dash can't make a line fit with a syllable lost" with scenarios {
-  with_tool(() => {
-    write_file("table", example_table)
-    expect run_command("table", input: "=-== -=-= –= =") == refusal(
-      `standard input:1: "–=" has U+2013, which isn't a mark or a letter: write =, - or ~`
-    )
-
-    expect run_command("table", input: "=-== -=-= -= =").stdout
-      .contains("Line 1 fails Khafīf musaddas makhbūn at syllable 10:")
-  })
+  expect run_on_input(example_table, "=-== -=-= –= =")
+    == refusal(`standard input:1: "–=" has U+2013, which isn't a mark or a letter: write =, - or ~`)
+  expect run_on_input(example_table, "=-== -=-= -= =").stdout
+    .contains("Line 1 fails Khafīf musaddas makhbūn at syllable 10:")
 }
 
-const khafif = "meter Khafīf: =-== | --== / -=-= / == | --= / (-)\n"
-const first_line = "di- le~ nā= dāñ= tu- jhe~ hu- ā~ kyā= hai~\n"
-const second_line = "ā= khi- ris= dar= d- kī~ da- vā= kyā= hai~\n"
-
 fn check_refusal(table_text: Str, poem_text: Str, message: Str) {
-  with_tool(() => {
-    write_file("table", table_text)
-    write_file("poem", poem_text)
-    for options in ["", "--brief ", "--mend "] {
-      expect run_command("{options}table poem") == refusal(message)
-    }
-  })
+  for options in ["", "--brief", "--mend"] {
+    expect run_on_files(table_text, poem_text, options) == refusal(message)
+  }
 }
 
 test "a dash that's typed as punctuation or as a bullet is refused" with scenarios {
   (line, dash) = each(
     ("ā= khi- ris= dar= - kī~ da- vā= kyā= hai~", "-"),
     ("di- le~ nā= dāñ= -- tu- jhe~ hu- ā~ kyā= hai~", "--"),
-    ("- di- le~ nā= dāñ= tu- jhe~ hu- ā~ kyā= hai~", "-"),
+    ("- {first_line}", "-"),
   )
 
   check_refusal(
-    khafif,
-    first_line + line,
+    khafif_table,
+    "{first_line}\n{line}",
     "poem:2: \"{dash}\" is only dashes, in a line that has text: "
       + "leave out punctuation, and give a short syllable its text, as in d-",
   )
@@ -551,8 +516,8 @@ test "a dash that's typed as punctuation or as a bullet is refused" with scenari
 test "a verse number isn't taken for a syllable" with scenarios {
   number = each("1-", "۲-", "(1)-", "2=")
   check_refusal(
-    khafif,
-    "{second_line}\n{number} le~ nā= dāñ= tu- jhe~ hu- ā~ kyā= hai~\n",
+    khafif_table,
+    "{second_line}\n\n{number} le~ nā= dāñ= tu- jhe~ hu- ā~ kyā= hai~\n",
     "poem:3: \"{number}\" has a number and no letter: "
       + "leave out a verse number, and spell a syllable with a letter",
   )
@@ -560,8 +525,8 @@ test "a verse number isn't taken for a syllable" with scenarios {
 
 test "a line that's numbered with # isn't skipped" with scenarios {
   check_refusal(
-    khafif,
-    "# Ghalib\n{first_line}{second_line}#3 =-== -=-= =\n",
+    khafif_table,
+    "# Ghalib\n{first_line}\n{second_line}\n#3 =-== -=-= =\n",
     "poem:4: the line begins with # and a number: "
       + "leave out a verse number, or put a space after the # of a comment",
   )
@@ -570,7 +535,7 @@ test "a line that's numbered with # isn't skipped" with scenarios {
 test "a | that's left out is the table's mistake, and not the poem's" with scenarios {
   check_refusal(
     "foot mafāʿilun: -=-=\nmeter Khafīf: =-== --== / mafāʿilun / == | --= / (-)\n",
-    first_line + second_line,
+    "{first_line}\n{second_line}\n",
     "table:2: \"=-== --==\" has marks both together and apart: "
       + "put | or / between two feet, and write a foot's marks all together or all apart",
   )
@@ -608,11 +573,8 @@ test "a syllable too many can fill a short extra, unless it's marked long" with 
 
     """
 
-  with_tool(() => {
-    write_file("table", khafif)
-    input = "{second_line.trim()} jī~\n{second_line.trim()} jī=\n"
-    expect run_command("table", input: input) == CommandResult { exit_code: 1, stdout }
-  })
+  input = "{second_line} jī~\n{second_line} jī=\n"
+  expect run_on_input(khafif_table, input) == CommandResult { exit_code: 1, stdout }
 }
 
 test "invisible characters aren't refused, and only a syllable's own are printed" with scenarios {
@@ -642,10 +604,7 @@ test "invisible characters aren't refused, and only a syllable's own are printed
     \u{200b}meter Khafīf: =-\u{200c}== | --== / -=-= / == | --= / (-)\u{200b}
     """
 
-  with_tool(() => {
-    write_file("table", table_text)
-    expect run_command("table", input: poem_text) == CommandResult { stdout }
-  })
+  expect run_on_input(table_text, poem_text) == CommandResult { stdout }
 }
 
 test "an invisible character doesn't hide a stray dash or a number" with scenarios {
@@ -654,12 +613,9 @@ test "an invisible character doesn't hide a stray dash or a number" with scenari
     ("\u{200b}#\u{200c}3 =-== -=-= =", "#3 =-== -=-= ="),
   )
 
-  with_tool(() => {
-    write_file("table", khafif)
-    result = run_command("--mend table", input: second_line + typed)
-    expect result.exit_code == 2 and result.stderr.starts_with("taqti: standard input:2: ")
-    expect result == run_command("--mend table", input: second_line + seen)
-  })
+  result = run_on_input(khafif_table, "{second_line}\n{typed}", "--mend")
+  expect result.exit_code == 2 and result.stderr.starts_with("taqti: standard input:2: ")
+  expect result == run_on_input(khafif_table, "{second_line}\n{seen}", "--mend")
 }
 
 const zero_width = "\u{200b}\u{200c}\u{200d}\u{2060}"
@@ -676,8 +632,7 @@ fn without_zero_width(text: Str) -> Text {
 
 // Returns all that an editor can see of a run.
 fn seen_result(table_text: Str, poem_text: Str) -> CommandResult {
-  write_file("table", table_text)
-  result = run_command("--mend table", input: poem_text)
+  result = run_on_input(table_text, poem_text, "--mend")
   CommandResult {
     ..result,
     stdout: without_zero_width(result.stdout),
@@ -697,16 +652,14 @@ test "an invisible character at any place changes nothing that can be seen" with
     ),
   )
 
-  with_tool(() => {
-    expected = seen_result(table_text, poem_text)
-    for at in 0..=table_text.char_count() {
-      expect seen_result(inserted(table_text, at, '\u{200b}'), poem_text) == expected
-    }
+  expected = seen_result(table_text, poem_text)
+  for at in 0..=table_text.char_count() {
+    expect seen_result(inserted(table_text, at, '\u{200b}'), poem_text) == expected
+  }
 
-    for at in 0..=poem_text.char_count() {
-      expect seen_result(table_text, inserted(poem_text, at, '\u{200c}')) == expected
-    }
-  })
+  for at in 0..=poem_text.char_count() {
+    expect seen_result(table_text, inserted(poem_text, at, '\u{200c}')) == expected
+  }
 }
 
 data Keystroke { is_in_table: Bool, at: u16, key: u8 }
@@ -733,14 +686,12 @@ test "invisible characters never change an answer, even for files with a slip" (
   }
 
   typed = with_keystrokes(plain, invisibles, zero_width)
-  with_tool(() => {
-    (result, expected) = (seen_result(typed.0, typed.1), seen_result(plain.0, plain.1))
-    expect result.exit_code == expected.exit_code
+  (result, expected) = (seen_result(typed.0, typed.1), seen_result(plain.0, plain.1))
+  expect result.exit_code == expected.exit_code
 
-    // A name keeps an invisible character that's between two of its spaces, and so both spaces.
-    expect result.stdout.words().list() == expected.stdout.words().list()
-    expect result.stderr.words().list() == expected.stderr.words().list()
-  })
+  // A name keeps an invisible character that's between two of its spaces, and so both spaces.
+  expect result.stdout.words().list() == expected.stdout.words().list()
+  expect result.stderr.words().list() == expected.stderr.words().list()
 }
 
 test "in all of Unicode, an invisible character is kept only in a syllable's text or a name" {
@@ -765,24 +716,20 @@ test "in all of Unicode, an invisible character is kept only in a syllable's tex
 
 test "soft hyphens, direction marks and control characters aren't among the invisible ones"
     with scenarios {
-  with_tool(() => {
-    for line in ["\u{ad}", "\u{ad}# note", "==-\u{ad}", "=\u{ad}=-", "==-\r\u{200f}", "\u{7}"] {
-      expect run_command("table", input: "{line}\n==-").stderr
-        .starts_with("taqti: standard input:1:")
-    }
+  for line in ["\u{ad}", "\u{ad}# note", "==-\u{ad}", "=\u{ad}=-", "==-\r\u{200f}", "\u{7}"] {
+    expect run_on_input(small_table, "{line}\n==-").stderr.starts_with("taqti: standard input:1:")
+  }
 
-    for line in ["\u{ad}", "\u{ad}meter B: =", "meter B: =\u{ad}-", "foot b: =\u{ad}"] {
-      expect seen_result("{line}\nmeter A: =", "=").stderr.starts_with("taqti: table:1:")
-    }
+  for line in ["\u{ad}", "\u{ad}meter B: =", "meter B: =\u{ad}-", "foot b: =\u{ad}"] {
+    expect seen_result("{line}\nmeter A: =", "=").stderr.starts_with("taqti: table:1:")
+  }
 
-    expect seen_result("foot a\u{ad}b: =\nmeter A: ab", "#\u{ad}3\nd\u{200f}il=").stdout
-      .ends_with("Line 2 fits A:\n  dil=\n  =\n  a\u{ad}b\n")
-  })
+  expect seen_result("foot a\u{ad}b: =\nmeter A: ab", "#\u{ad}3\nd\u{200f}il=").stdout
+    .ends_with("Line 2 fits A:\n  dil=\n  =\n  a\u{ad}b\n")
 }
 
 test "a later control character doesn't hide an earlier mistake" with scenarios {
-  with_tool(() => {
-    write_file("typos", "meter A: =\nmeter B: falun\nmeter C: \u{7}=")
+  with_files([("typos", "meter A: =\nmeter B: falun\nmeter C: \u{7}=")], () => {
     expect run_command("typos", input: "=")
       == refusal(`typos:2: no foot named "falun" is defined above`)
   })
@@ -813,18 +760,18 @@ test "the first mistake in a file is refused with its line number" (
   good_lines =
     kinds.find_where(kind => kind is :bad_notation | :control_character | :not_utf8) else kinds.size
   name = if is_table { "table" } else { "poem" }
-  with_tool(() => {
-    write_file("poem", "==-")
-    write_file(name, contents)
-    result = run_command("table poem")
-    expect result.exit_code == 2 and result.stdout == ""
-    expect result.stderr.starts_with("taqti: {name}:{good_lines + 1}: ")
-  })
+  result = if is_table {
+    run_on_files(contents, "==-")
+  } else {
+    run_on_files(small_table, contents)
+  }
+
+  expect result.exit_code == 2 and result.stdout == ""
+  expect result.stderr.starts_with("taqti: {name}:{good_lines + 1}: ")
 }
 
 test "a reader that goes away ends the tool with 141" with scenarios {
-  with_tool(() => {
-    write_file("poem", "==-")
+  with_files([("table", small_table), ("poem", "==-")], () => {
     process = start_command("table poem")
     process.close_output()
     expect process.wait_for_exit(1m) == 141
@@ -841,18 +788,18 @@ fn damaged(input: [u8], position: u16, new_byte: u8?) -> List<u8> {
 
 test "damaged input is either scanned or refused" (is_table: Bool, position: u16, new_byte: u8?)
     with scenarios {
-  with_tool(() => {
-    write_file("table", example_table)
-    write_file("poem", example_poem)
-    (name, input) = if is_table { ("table", example_table) } else { ("poem", example_poem) }
-    write_file(name, damaged(input, position, new_byte))
-    result = run_command("table poem")
-    match result.exit_code {
-      0 => expect result.stdout.starts_with("Every line fits")
-      1 => expect result.stdout.starts_with("No meter fits") and result.stdout.contains(" fails ")
-      else => expect result.exit_code == 2
-        and result.stdout == ""
-        and result.stderr.starts_with("taqti: {name}:")
-    }
-  })
+  name = if is_table { "table" } else { "poem" }
+  result = if is_table {
+    run_on_files(damaged(example_table, position, new_byte), example_poem)
+  } else {
+    run_on_files(example_table, damaged(example_poem, position, new_byte))
+  }
+
+  match result.exit_code {
+    0 => expect result.stdout.starts_with("Every line fits")
+    1 => expect result.stdout.starts_with("No meter fits") and result.stdout.contains(" fails ")
+    else => expect result.exit_code == 2
+      and result.stdout == ""
+      and result.stderr.starts_with("taqti: {name}:")
+  }
 }
