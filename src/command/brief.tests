@@ -154,6 +154,42 @@ test "a line that's left out still gets its mends for a nearest meter" with scen
     """)
 }
 
+test "a line that's left out gets its mends in order with those that are shown" with scenarios {
+  stdout = """
+    No meter fits every line.
+
+    Line 2 fails A at syllable 2: it's short, and only a long one can come here.
+      = [-] = = =
+
+    Line 3 fails A at syllable 3: it's short, and only a long one can come here.
+      = = [-] = =
+
+    1 line scans, and isn't shown.
+
+    The poem is 3 changes away from 1 meter:
+      B
+
+    Line 1 needs 1 change to fit B:
+      [add =] = = =
+      = [add =] = =
+      = = [add =] =
+      = = = [add =]
+
+    Line 2 needs 1 change to fit B:
+      = [drop -] = = =
+
+    Line 3 needs 1 change to fit B:
+      = = [drop -] = =
+
+    """
+
+  table_text = "meter A: ===\nmeter B: ====\n"
+  check_brief("--brief --mend", table_text, "===\n=-===\n==-==\n", CommandResult {
+    exit_code: 1,
+    stdout,
+  })
+}
+
 test "a large count of lines that scan has commas" with scenarios {
   stdout = """
     No meter fits every line.

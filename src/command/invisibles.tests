@@ -2,7 +2,7 @@
 import unicode
 import server/scenarios { CommandResult }
 import ../drawn
-import ../main { run_on_input }
+import ../main { run_on_files, run_on_input }
 import ./samples { khafif_table, second_line, small_table }
 
 test "invisible characters aren't refused, and only a syllable's own are printed" with scenarios {
@@ -33,6 +33,24 @@ test "invisible characters aren't refused, and only a syllable's own are printed
     """
 
   expect run_on_input(table_text, poem_text) == CommandResult { stdout }
+}
+
+test "byte-order marks, direction marks and CR LF can come with invisible characters"
+    with scenarios {
+  stdout = """
+    Every line fits 1 meter:
+      M one
+
+    Line 2 fits M one:
+      hu- ā~  /  kyā= hai~
+      - =     /  = =
+      fa\u{200c}ʿal   /  = =
+
+    """
+
+  table_text = "\u{feff}foot fa\u{200c}ʿal: -=\r\n\r\nmeter M \t one: faʿal / = =\r\u{200b}\n"
+  poem_text = "\u{feff}# a note\r\n\u{200f}hu- ā~\u{200f} kyā= hai~\r\u{200b}\n"
+  expect run_on_files(table_text, poem_text) == CommandResult { stdout }
 }
 
 test "an invisible character doesn't hide a stray dash or a number" with scenarios {

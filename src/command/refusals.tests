@@ -24,6 +24,18 @@ test "bad input exits with 2, names its place, and prints no results" with scena
   })
 }
 
+test "a poem of only comments, blank lines and invisible characters has no lines" with scenarios {
+  check_refusal(khafif_table, "# Ghalib\n\n\u{200b}\n", "poem: the poem has no lines")
+}
+
+test "a meter can have a foot's name, but another foot can't, even with a capital" with scenarios {
+  check_refusal(
+    "foot faʿūl: -=-\nmeter faʿūl: faʿūl\nfoot Faʿūl: -==\n",
+    "-=-\n",
+    `table:3: there's already a foot named "Faʿūl"`,
+  )
+}
+
 test "an en dash can't make a line fit with a syllable lost" with scenarios {
   expect run_on_input(example_table, "=-== -=-= –= =")
     == refusal(`standard input:1: "–=" has U+2013, which isn't a mark or a letter: write =, - or ~`)
@@ -87,6 +99,14 @@ test "comments, bare marks, spaced feet and digits beside letters are still read
   stdout = "Every line fits 1 meter:\n  Khafīf\n\n3 lines scan, and aren't shown.\n"
   expect run_on_files(table_text, poem_text, "--brief") == CommandResult { stdout }
   expect run_on_input(table_text, poem_text, "--brief") == CommandResult { stdout }
+}
+
+test "of two lines with mistakes in their words, the first is reported" with scenarios {
+  check_refusal(
+    khafif_table,
+    "=-== -=-= ==\n=-== -=-= –= =\nx= dil\n",
+    `poem:2: "–=" has U+2013, which isn't a mark or a letter: write =, - or ~`,
+  )
 }
 
 test "a later control character doesn't hide an earlier mistake" with scenarios {

@@ -33,6 +33,26 @@ test "when several meters fit, all are shown" with scenarios {
   expect run_on_input(small_table, "a= b~ c-") == CommandResult { stdout }
 }
 
+test "each meter that fits divides the line in its own way, in the table's order" with scenarios {
+  stdout = """
+    Every line fits 2 meters:
+      B
+      A
+
+    Line 1 fits B:
+      ~ ~  /  ~
+      - -  /  =
+
+    Line 1 fits A:
+      ~ ~  /  ~
+      - =  /  -
+
+    """
+
+  table_text = "meter B: = | -- / = | -- / (-)\nmeter Far: ====\nmeter A: -= | =- / -\n"
+  expect run_on_files(table_text, "~~~\n") == CommandResult { stdout }
+}
+
 test "a poem with a line that fails has no meter, and exits with 1" with scenarios {
   stdout = """
     No meter fits every line.
@@ -47,6 +67,61 @@ test "a poem with a line that fails has no meter, and exits with 1" with scenari
     """
 
   expect run_on_input(small_table, "==-\n\n===\n") == CommandResult { exit_code: 1, stdout }
+}
+
+test "if no line fits any meter, each fails in those that it follows furthest" with scenarios {
+  stdout = """
+    No meter fits every line.
+
+    Line 1 fails A at syllable 4: the meter has already ended.
+      = = - [=]
+
+    Line 2 fails A at syllable 2: the line ends, but the meter goes on.
+      = [ ]
+
+    Line 2 fails B at syllable 2: the line ends, but the meter goes on.
+      = [ ]
+
+    Line 2 fails C at syllable 2: the line ends, but the meter goes on.
+      = [ ]
+
+    """
+
+  table_text = "meter A: == / -\nmeter B: =- / =\nmeter C: == / =-\n"
+  expect run_on_files(table_text, "==-=\n=\n") == CommandResult { exit_code: 1, stdout }
+}
+
+test "a line may use an extra between two feet, or leave it out" with scenarios {
+  stdout = """
+    Every line fits 1 meter:
+      Muzāriʿ
+
+    Line 1 fits Muzāriʿ:
+      sā= re~ ja-  /  hāñ= se~ ach= chhā~  /  hin= do= s-  /  tāñ= ha- mā= rā~
+      = = -        /  = - = =              /  = = -        /  = - = =
+      mafʿūl       /  fāʿilātun            /  = = -        /  fāʿilātun
+
+    Line 2 fits Muzāriʿ:
+      = = -   /  = - = =    /  -      /  = = -  /  = - = =
+      = = -   /  = - = =    /  (-)    /  = = -  /  = - = =
+      mafʿūl  /  fāʿilātun  /  extra  /  = = -  /  fāʿilātun
+
+    """
+
+  table_text = """
+    foot mafʿūl: ==-
+    foot fāʿilātun: =-==
+    meter Muzāriʿ: mafʿūl / fāʿilātun / (-) / ==- / FĀʿILĀTUN / (-)
+
+    """
+
+  poem_text = """
+    sā= re~ ja- hāñ= se~ ach= chhā~ hin= do= s- tāñ= ha- mā= rā~
+    ==- =-== - ==- =-==
+
+    """
+
+  expect run_on_files(table_text, poem_text) == CommandResult { stdout }
 }
 
 test "a syllable too many can fill a short extra, unless it's marked long" with scenarios {
