@@ -1,26 +1,24 @@
-import ./model { SmallLine, SmallMeter, marks_of, slots_of }
+import ./model { SmallLine, SmallMeter, khafif, marks_of, slots_of }
 
-const khafif = "=-==|--== -=-= ==|--= |-"
-
-fn changes_needed(meter: Str, line: Str) -> Int { fewest_changes(slots_of(meter), marks_of(line)) }
+fn count_changes(meter: Str, line: Str) -> Int { fewest_changes(slots_of(meter), marks_of(line)) }
 
 test "turning, dropping or adding a syllable is one change" {
-  expect changes_needed("=- =-", "=---") == 1
-  expect changes_needed("=- =-", "=-~=-") == 1
-  expect changes_needed("=- =-", "==-") == 1
+  expect count_changes("=- =-", "=---") == 1
+  expect count_changes("=- =-", "=-~=-") == 1
+  expect count_changes("=- =-", "==-") == 1
 }
 
 test "flexible readings, substitutions and extras are free" {
-  expect changes_needed(khafif, "~~~~~~~~~~") == 0
-  expect changes_needed(khafif, "--==-=-=--=-") == 0
-  expect changes_needed(khafif, "--~=~==--~-") == 1
+  expect count_changes(khafif, "~~~~~~~~~~") == 0
+  expect count_changes(khafif, "--==-=-=--=-") == 0
+  expect count_changes(khafif, "--~=~==--~-") == 1
 }
 
 test "a line that's far from its meter has an exact count" {
-  expect changes_needed(khafif, "~") == 9
-  expect changes_needed(khafif, "~".repeat(100)) == 88
-  expect changes_needed("=== === ===", "-----") == 9
-  expect changes_needed("=|-- ".repeat(200), "-".repeat(450)) == 50
+  expect count_changes(khafif, "~") == 9
+  expect count_changes(khafif, "~".repeat(100)) == 88
+  expect count_changes("=== === ===", "-----") == 9
+  expect count_changes("=|-- ".repeat(200), "-".repeat(450)) == 50
 }
 
 test "a line needs as many changes as a search finds" (meter: SmallMeter, marks: SmallLine) {

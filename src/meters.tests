@@ -1,9 +1,5 @@
 import ./model { slots_of }
-
-fn mistake_in(text: Str) -> Text {
-  _ = parse(text) catch mistake { return "{mistake.line_number else 0}: {mistake.message}" }
-  "none"
-}
+import ./source { mistake_in }
 
 test "a meter has feet, substitutions and extras" {
   expect parse("meter Khafif musaddas : =-== | --== / - = - = / ==|--= / ( - )\nmeter خفیف:(-|=)/=")
@@ -20,10 +16,10 @@ test "a foot's name is found whatever its case, and however its accents were typ
 }
 
 test "a line has to define a named foot or meter" {
-  expect mistake_in(each("meter A", "metre A: =", "A: =", ":"))
+  expect mistake_in(parse, each("meter A", "metre A: =", "A: =", ":"))
     == `1: expected "foot NAME: SYLLABLES" or "meter NAME: FEET"`
-  expect mistake_in("meter : =") == "1: the meter has no name"
-  expect mistake_in("# nothing\nfoot a: =") == "0: the table has no meters"
+  expect mistake_in(parse, "meter : =") == "1: the meter has no name"
+  expect mistake_in(parse, "# nothing\nfoot a: =") == "0: the table has no meters"
 }
 
 test "a table's comment can begin with a number" {
@@ -31,22 +27,22 @@ test "a table's comment can begin with a number" {
 }
 
 test "a name means one thing" {
-  expect mistake_in("meter A: =\nmeter a: -") == `2: there's already a meter named "a"`
-  expect mistake_in("foot a: =\nfoot a: -") == `2: there's already a foot named "a"`
-  expect mistake_in("meter A: a\nfoot a: =") == `1: no foot named "a" is defined above`
-  expect mistake_in("foot {each("=-", "a/b", "a|b", "(a)")}: =")
+  expect mistake_in(parse, "meter A: =\nmeter a: -") == `2: there's already a meter named "a"`
+  expect mistake_in(parse, "foot a: =\nfoot a: -") == `2: there's already a foot named "a"`
+  expect mistake_in(parse, "meter A: a\nfoot a: =") == `1: no foot named "a" is defined above`
+  expect mistake_in(parse, "foot {each("=-", "a/b", "a|b", "(a)")}: =")
     == "1: a foot's name can't be just marks, or have /, | or parentheses in it"
 }
 
 test "a foot can't be defined again under a name that looks the same" {
   name = each("fa ilun\u{200c}", "fa  ilun", "fa\u{a0}ilun")
-  expect mistake_in("foot fa ilun: =-=\nfoot {name}: --=\nmeter A: {name}")
+  expect mistake_in(parse, "foot fa ilun: =-=\nfoot {name}: --=\nmeter A: {name}")
     .starts_with("2: there's already a foot named")
 }
 
 test "a name that can't be seen, or looks like marks, is refused" {
-  expect mistake_in("meter \u{200b}: =") == "1: the meter has no name"
-  expect mistake_in("foot =\u{200c}-: --")
+  expect mistake_in(parse, "meter \u{200b}: =") == "1: the meter has no name"
+  expect mistake_in(parse, "foot =\u{200c}-: --")
     == "1: a foot's name can't be just marks, or have /, | or parentheses in it"
 }
 
@@ -84,33 +80,34 @@ test "names that look the same are the same name" (first: Typing, second: Typing
   name = each("fa lun", "فع لن")
   (one, other) = (first.apply(name), second.apply(name))
   keyword = each("foot", "meter")
-  expect mistake_in("{keyword} {one}: =\n{keyword} {other}: -")
+  expect mistake_in(parse, "{keyword} {one}: =\n{keyword} {other}: -")
     .starts_with("2: there's already a {keyword} named")
   expect parse("foot {one}: =-\nmeter A: {other}")[0].slots[0].feet[0].lengths == [:long, :short]
 }
 
 test "a name that's refused is refused however it's typed" (typing: Typing) {
   name = each(" ", "= -", "a/b")
-  expect mistake_in("foot {typing.apply(name)}: =") == mistake_in("foot {name}: =")
+  expect mistake_in(parse, "foot {typing.apply(name)}: =") == mistake_in(parse, "foot {name}: =")
 }
 
 test "a foot has one or more syllables, and none is flexible" {
-  expect mistake_in(each("foot a:", "meter A:", "meter A: =/", "meter A: =|", "meter A: =/()"))
-    == "1: a foot has no syllables"
-  expect mistake_in("meter A: =~") == `1: a foot's syllables are = or -, but "=~" has "~"`
-  expect mistake_in("foot a: x=") == `1: a foot's syllables are = or -, but "x=" has "x"`
+  table_text = each("foot a:", "meter A:", "meter A: =/", "meter A: =|", "meter A: =/()")
+  expect mistake_in(parse, table_text) == "1: a foot has no syllables"
+  expect mistake_in(parse, "meter A: =~") == `1: a foot's syllables are = or -, but "=~" has "~"`
+  expect mistake_in(parse, "foot a: x=") == `1: a foot's syllables are = or -, but "x=" has "x"`
 }
 
 test "an extra stands by itself, beside a foot that's required" {
-  expect mistake_in("meter A: {each("== (-)", "= / (-", "= / (-) | (=)", "(= / -)", "= / (")}")
+  table_text = "meter A: {each("== (-)", "= / (-", "= / (-) | (=)", "(= / -)", "= / (")}"
+  expect mistake_in(parse, table_text)
     == `1: parentheses go around all that's between two slashes, as in "== / (-)"`
-  expect mistake_in("meter A: (-) / (=)") == "1: a meter needs a foot that isn't optional"
+  expect mistake_in(parse, "meter A: (-) / (=)") == "1: a meter needs a foot that isn't optional"
 }
 
 type WrittenFoot = List<Length> where it.size > 0
-type Choices = List<WrittenFoot> where it.size > 0
+type WrittenSlot = List<WrittenFoot> where it.size > 0
 
-test "a meter that's written is read back" (first: Choices, rest: List<(Choices, Bool)>) {
+test "a meter that's written is read back" (first: WrittenSlot, rest: List<(WrittenSlot, Bool)>) {
   var parts = List<Text>(), slots = List<Slot>()
   for (choices, is_extra) in [(first, false)] + rest {
     var feet = choices.map(lengths => Foot { lengths, is_extra })

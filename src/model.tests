@@ -18,6 +18,9 @@ pub fn slots_of(text: Str) -> List<Slot> {
     .map(slot => Slot { feet: slot.split('|').map(foot => foot_of(foot, slot.starts_with("|"))) })
 }
 
+// A real meter, as `slots_of` reads it.
+pub const khafif = "=-==|--== -=-= ==|--= |-"
+
 fn foot_of(text: Str, is_optional: Bool) -> Foot {
   lengths = text.bytes.map(symbol => if symbol == '=' { Length.long } else { Length.short })
   Foot { lengths, is_extra: is_optional and not text.is_empty() }

@@ -1,7 +1,4 @@
-fn mistake_in(text: Str) -> Text {
-  _ = parse(text) catch mistake { return "{mistake.line_number else 0}: {mistake.message}" }
-  "none"
-}
+import ./source { mistake_in }
 
 test "a line has syllables with their marks, bare marks, or both" {
   syllables: List<Syllable> = [
@@ -15,19 +12,22 @@ test "a line has syllables with their marks, bare marks, or both" {
 }
 
 test "a syllable needs exactly one mark, at its end" {
-  expect mistake_in("=\ndil naa=") == `2: "dil" has to end with a mark: =, - or ~`
-  expect mistake_in("=dil") == `1: "=dil" has to end with a mark: =, - or ~`
-  expect mistake_in("di-le=") == `1: "di-le=" has more than one mark: put a space between syllables`
-  expect mistake_in("dil=-") == `1: "dil=-" has more than one mark: put a space between syllables`
+  expect mistake_in(parse, "=\ndil naa=") == `2: "dil" has to end with a mark: =, - or ~`
+  expect mistake_in(parse, "=dil") == `1: "=dil" has to end with a mark: =, - or ~`
+  expect mistake_in(parse, "di-le=")
+    == `1: "di-le=" has more than one mark: put a space between syllables`
+  expect mistake_in(parse, "dil=-")
+    == `1: "dil=-" has more than one mark: put a space between syllables`
 }
 
 test "a handbook's x isn't taken for a syllable's text" {
   word = each("x=", "X-", "=-x=", "x")
-  expect mistake_in(word) == "1: \"{word}\" has an x for a mark: write ~ for a flexible syllable"
+  expect mistake_in(parse, word)
+    == "1: \"{word}\" has an x for a mark: write ~ for a flexible syllable"
 }
 
 test "a non-joiner doesn't hide a handbook's x" {
-  expect mistake_in("=-== -=-= x\u{200c}= =")
+  expect mistake_in(parse, "=-== -=-= x\u{200c}= =")
     == "1: \"x\u{200c}=\" has an x for a mark: write ~ for a flexible syllable"
 }
 
@@ -36,7 +36,7 @@ test "a dash or a sign that could pass for a mark is refused, wherever it is in 
   signs = "‐‑‒–—―−⁃﹣－─˗\u{ad}" + "＝═꞊～∼˜⁓≈" + "⏑⏒⏓˘¯ˉ×"
   for sign in signs.chars {
     for word in ["{sign}", "{sign}=", "={sign}=", "dil{sign}=", "di{sign}le~", "دل{sign}-"] {
-      expect mistake_in("=\n= {word} =")
+      expect mistake_in(parse, "=\n= {word} =")
         == "2: \"{word}\" has {source.code_point(sign)}, which isn't a mark or a letter: "
           + "write =, - or ~"
     }
@@ -46,13 +46,13 @@ test "a dash or a sign that could pass for a mark is refused, wherever it is in 
 test "a breve, macron or tilde with no letter under it isn't a syllable's text" {
   // Text that's copied from a PDF often has a space and a combining accent for ˘, ¯ or ˜.
   word = "{each("\u{306}", "\u{304}", "\u{303}", "_\u{306}")}="
-  expect mistake_in("=-== -=-= {word} =")
+  expect mistake_in(parse, "=-== -=-= {word} =")
     == "1: \"{word}\" has no letter before its mark: a mark is =, - or ~"
 }
 
 test "a line or a tie between two syllables doesn't make them one" {
   for sign in "‾‿ˍー＿︶".chars {
-    expect mistake_in("di{sign}le~")
+    expect mistake_in(parse, "di{sign}le~")
       == "1: \"di{sign}le~\" has {source.code_point(sign)}, which isn't a mark or a letter: "
         + "write =, - or ~"
   }
@@ -61,7 +61,7 @@ test "a line or a tie between two syllables doesn't make them one" {
 test "punctuation isn't taken for a syllable's text" {
   // After the ASCII ones come the tatweel and Urdu's full stop, which both look like dashes.
   text = each("_", ".", "+", "^", "/", "|", "__", "\u{640}", "\u{6d4}", "_\u{200b}", "_\u{fe0f}")
-  expect mistake_in("= {text}= =")
+  expect mistake_in(parse, "= {text}= =")
     == "1: \"{text}=\" has no letter before its mark: a mark is =, - or ~"
 }
 
@@ -89,18 +89,19 @@ test "a syllable's text can be in any script, with punctuation beside it" {
 }
 
 test "an empty poem is refused, since every meter would fit it" {
-  expect mistake_in(each("", "# title\n\n")) == "0: the poem has no lines"
+  expect mistake_in(parse, each("", "# title\n\n")) == "0: the poem has no lines"
 }
 
-type Spelling = bare | spaced | roman | urdu
-type WrittenLine = List<(Spelling, Mark)> where it.size > 0
+// How a syllable is typed: as a mark that touches its neighbors or stands apart, or with text.
+type Writing = bare | spaced | roman | urdu
+type WrittenLine = List<(Writing, Mark)> where it.size > 0
 type WrittenPoem = List<WrittenLine> where it.size > 0
 
 test "every mark is read back in order, unless dashes stand alone among text" (lines: WrittenPoem) {
   text = lines
     .map(
       line => line
-        .map(((spelling, mark)) => match spelling {
+        .map(((writing, mark)) => match writing {
           :bare => "{mark.symbol}"
           :spaced => " {mark.symbol} "
           :roman => " daa;N{mark.symbol} "
@@ -111,7 +112,7 @@ test "every mark is read back in order, unless dashes stand alone among text" (l
     .join("\n")
 
   for index, row in text.lines() {
-    has_text = lines[index].any(((spelling, _)) => spelling is :roman | :urdu)
+    has_text = lines[index].any(((writing, _)) => writing is :roman | :urdu)
     if has_text and row.words().any(word => word.count("-") == word.size) {
       expect parse(text) fails Mistake { line_number: index + 1, .. }
       return

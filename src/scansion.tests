@@ -1,6 +1,4 @@
-import ./model { SmallMeter, marks_of, slots_of }
-
-const khafif = "=-==|--== -=-= ==|--= |-"
+import ./model { SmallMeter, khafif, marks_of, slots_of }
 
 fn divided(meter: Str, line: Str) -> Text {
   :fits(feet) = scan(slots_of(meter), marks_of(line)) else return "no fit"

@@ -1,6 +1,12 @@
 import ./meters
 import ./poem
 
+// Writes the mistake that a parser finds as "LINE: MESSAGE", where line 0 is the whole file.
+pub fn mistake_in<T: Owned>(parse: fn([u8]) -> T fails Mistake, text: Str) -> Text {
+  _ = parse(text) catch mistake { return "{mistake.line_number else 0}: {mistake.message}" }
+  "none"
+}
+
 fn content_lines(contents: [u8]) -> List<Line> {
   var lines = List<Line>()
   each_line(contents, line => if not line.is_blank_or_comment() { lines.push(line) })

@@ -2,17 +2,17 @@ import ./meters as table_file
 import ./model { SmallMeter }
 import ./prosody { Mark }
 
-const small_table = "meter A: == / -\nmeter B: =- / -\nmeter C: -- / =\nmeter D: =|- / = / -"
+const four_meters = "meter A: == / -\nmeter B: =- / -\nmeter C: -- / =\nmeter D: =|- / = / -"
 
 fn names(meters: [Meter]) -> Text { meters.map(meter => meter.name).join(" ") }
 
 fn shared_by(text: Str) -> Text {
-  names(shared_meters(table_file.parse(small_table), poem.parse(text)))
+  names(shared_meters(table_file.parse(four_meters), poem.parse(text)))
 }
 
 // Writes a fit as the meter's name, and a miss as the name and the index where it fails.
 fn findings_for(text: Str) -> List<Text> {
-  meters = table_file.parse(small_table)
+  meters = table_file.parse(four_meters)
   verses = poem.parse(text)
   verses.map(verse => {
     found = findings(meters, likeliest_meters(meters, verses), verse)
@@ -49,8 +49,9 @@ test "if nothing fits, a line's misses are those that get furthest" {
   expect findings_for("===\n--=-") == ["A@2 D@2", "C@3"]
 }
 
-type SmallLine = List<Mark> where 1 <= it.size <= 4
-type SmallPoem = List<SmallLine> where 1 <= it.size <= 3
+// Unlike `model.SmallLine`, this is never empty, since a poem's blank lines are skipped.
+type SmallVerse = List<Mark> where 1 <= it.size <= 4
+type SmallPoem = List<SmallVerse> where 1 <= it.size <= 3
 type SmallTable = List<SmallMeter> where 1 <= it.size <= 6
 
 test "shared meters and fits are those of the model" (rows: SmallTable, marked: SmallPoem) {
@@ -59,7 +60,7 @@ test "shared meters and fits are those of the model" (rows: SmallTable, marked: 
     meters.push(Meter { name: "{index}", slots: model.slots_from(row) })
   }
 
-  lines = marked.map(marks => marks.map(mark => "{mark.symbol}").join(""))
+  lines = marked.map(marks => model.line_text(marks))
   verses = poem.parse(lines.join("\n"))
 
   expect shared_meters(meters, verses)
