@@ -1,22 +1,13 @@
 #!/bin/sh
 # Runs --mend on inputs far larger than a real poem or table, in the built program, $PROGRAM.
 set -eu
-
-repeat() {
-  awk -v count="$1" -v text="$2" 'BEGIN { for (i = 0; i < count; i++) printf "%s", text }'
-}
-
-mend() {
-  code=0
-  timeout 60 "$PROGRAM" --mend table poem > out || code=$?
-  [ "$code" = 1 ]
-}
+. "$(dirname "$0")/helpers.sh"
 
 # 100,000 lines with a slip in every tenth, whose meter is the last in the table.
 awk 'BEGIN { for (i = 0; i < 13; i++) print "meter M" i ": -=== / -=== / -=== / -=== / (-)" }' > table
 echo 'meter Last: =-== | --== / -=-= / == | --= / (-)' >> table
 repeat 10000 "$(repeat 9 '=-== -~-= =~\\n')=-== ~-= =~\n" > poem
-mend
+expect_exit 1 "$PROGRAM" --mend table poem
 grep -q '^The poem is 10,000 changes away from 1 meter:$' out
 [ "$(grep -c '^Line .*0 needs 1 change to fit Last:$' out)" = 10000 ]
 
@@ -24,7 +15,7 @@ grep -q '^The poem is 10,000 changes away from 1 meter:$' out
 { printf 'meter Branching: '; repeat 199 '== | --= / '; echo '== | --='; } > table
 repeat 20 "$(repeat 603 '~')\n" > poem
 { repeat 2000 '~'; echo; echo '~'; } >> poem
-mend
+expect_exit 1 "$PROGRAM" --mend table poem
 grep -q '^The poem is 1,859 changes away from 1 meter:$' out
 [ "$(grep -c '^  \[drop ~\] \[drop ~\] .*\[drop ~\]' out)" = 200 ]
 [ "$(grep -c '^  and more$' out)" = 20 ]
