@@ -46,6 +46,19 @@ test "a name that can't be seen, or looks like marks, is refused" {
     == "1: a foot's name can't be just marks, or have /, | or parentheses in it"
 }
 
+test "a soft hyphen counts for nothing in a name" {
+  expect mistake_in(parse, "meter \u{ad}: =") == "1: the meter has no name"
+  expect mistake_in(parse, "foot =\u{ad}-: =").starts_with("1: a foot's name can't be just marks")
+  expect mistake_in(parse, "foot a b: =\nfoot a \u{ad} b: -").starts_with("2: there's already")
+}
+
+test "a refusal quotes the invisible characters of a name, but not those among marks" {
+  // Each * stands for a non-joiner.
+  (feet, quoted) = each(("* *a  b* *", "*a  b*"), ("= / *(* *a*)*", "*a*"), ("* *=*~* *", "=~"))
+  expect mistake_in(parse, "meter A:{feet.replace("*", "\u{200c}")}")
+    .contains(" \"{quoted.replace("*", "\u{200c}")}\" ")
+}
+
 table Unseen | text: Str {
   nothing    | ""
   non_joiner | "\u{200c}"

@@ -20,6 +20,31 @@ test "a syllable needs exactly one mark, at its end" {
     == `1: "dil=-" has more than one mark: put a space between syllables`
 }
 
+test "of two mistakes in a line, the same one is always reported" {
+  (line, message) = each(
+    ("x\u{ad}=", "\"x\u{ad}=\" has an x for a mark"),
+    ("a–", `"a–" has U+2013`),
+    ("a-–=", `"a-–=" has U+2013`),
+    ("a-b", `"a-b" has to end with a mark`),
+    ("1", `"1" has to end with a mark`),
+    ("1=-", `"1=-" has more than one mark`),
+    ("_-_=", `"_-_=" has more than one mark`),
+    ("_1=", `"_1=" has a number and no letter`),
+    ("_= x=", `"_=" has no letter before its mark`),
+    ("a= - _=", `"_=" has no letter before its mark`),
+    ("#3 x=", "the line begins with # and a number"),
+  )
+
+  expect mistake_in(parse, line).starts_with("1: {message}")
+}
+
+test "a refusal quotes only the invisible characters that come before a word's last marks" {
+  // Each * stands for a non-joiner.
+  (line, quoted) = each(("*a*-*b*=*", "*a*-*b*="), ("*a*", "*a*"), ("a= *-*-*", "--"))
+  expect mistake_in(parse, line.replace("*", "\u{200c}"))
+    .starts_with("1: \"{quoted.replace("*", "\u{200c}")}\" ")
+}
+
 test "a handbook's x isn't taken for a syllable's text" {
   word = each("x=", "X-", "=-x=", "x")
   expect mistake_in(parse, word)
