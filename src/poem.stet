@@ -1,6 +1,7 @@
 // Reads a marked poem. Each word of a line is either one syllable and its mark, as in `naa=`, or a
 // run of bare marks, as in `=-~=`.
 import unicode
+import ./invisibles
 import ./prosody { Mark }
 import ./source { Line, Mistake }
 
@@ -15,10 +16,12 @@ pub fn Verse.marks(self) -> List<Mark> { @syllables.map(syllable => syllable.mar
 pub fn parse(contents: [u8]) -> List<Verse> {
   var verses = List<Verse>()
   source.each_line(contents, line => {
-    if not line.is_blank_or_comment() {
-      verses.push(parse_verse(line))
-    } else if is_numbered(line) {
-      fail line.mistake(
+    match line.kind() {
+      :blank | :comment => {}
+      :content => verses.push(parse_verse(line))
+
+      // This may be a verse, so it mustn't be skipped as a comment.
+      :numbered => fail line.mistake(
         "the line begins with # and a number: "
           + "leave out a verse number, or put a space after the # of a comment"
       )
@@ -32,15 +35,8 @@ pub fn parse(contents: [u8]) -> List<Verse> {
   verses
 }
 
-// A line that begins like `#3` may be a numbered verse, so it mustn't be skipped as a comment.
-fn is_numbered(comment: Line) -> Bool {
-  (_, some(rest)) = comment.text.cut('#') else return false
-  rest.chars.first_where(char => not source.is_invisible(char)) is some(first)
-    and unicode.is_digit(first)
-}
-
 fn parse_verse(line: Line) -> Verse {
-  words = unicode.words(line.text)
+  words = unicode.words(line.typed)
   syllables = words.flat_map(word => parse_word(word, line))
   has_text = syllables.any(syllable => not syllable.text.is_empty())
   if has_text and words.first_where(word => is_only_dashes(word)) is some(dashes) {
@@ -55,7 +51,7 @@ fn parse_verse(line: Line) -> Verse {
 
 // Among words that have text, this may be punctuation or a bullet, and not short syllables.
 fn is_only_dashes(word: Str) -> Bool {
-  word.has('-') and word.chars.all(char => char == '-' or source.is_invisible(char))
+  word.has('-') and word.chars.all(char => char == '-' or invisibles.is_invisible(char))
 }
 
 // A word that's only invisible characters has no syllables.
@@ -110,23 +106,26 @@ fn parse_word(word: Str, line: Line) -> List<Syllable> {
 // come before those marks, and the text has something that can be seen.
 fn split_text_from_marks(word: Str) -> (Str, Str) {
   (seen, ending) =
-    unicode.split_suffix_where(word, char => is_mark(char) or source.is_invisible(char))
-  (unseen, _) = unicode.split_prefix_where(ending, char => source.is_invisible(char))
+    unicode.split_suffix_where(word, char => is_mark(char) or invisibles.is_invisible(char))
+  (unseen, _) = unicode.split_prefix_where(ending, char => invisibles.is_invisible(char))
   size = if seen.is_empty() { 0 } else { seen.size + unseen.size }
   (word[..size], word[size..])
 }
 
 fn quoted(word: Str) -> Text {
   (text, symbols) = split_text_from_marks(word)
-  "\"{text}{source.without_invisibles(symbols)}\""
+  "\"{text}{invisibles.as_judged(symbols)}\""
 }
 
 fn is_mark(char: Char) -> Bool { Mark.of_symbol(char) is not none }
 
 // Handbooks write x for a flexible syllable, so `x=` mustn't pass for one long syllable.
 fn has_x_for_mark(word: Str) -> Bool {
-  seen = source.as_seen(word).lower_ascii()
-  seen.has('x') and seen.chars.all(char => is_mark(char) or char == 'x')
+  judged = invisibles.as_judged(word)
+  (judged.has('x') or judged.has('X'))
+    and judged.chars.all(
+      char => is_mark(char) or char is 'x' | 'X' or char == invisibles.soft_hyphen
+    )
 }
 
 // The signs from outside ASCII that belong to spelling or punctuation. The escapes are Urdu's
@@ -143,7 +142,7 @@ fn can_be_in_word(char: Char) -> Bool {
     :uppercase_letter | :lowercase_letter | :titlecase_letter | :other_letter => true
     :decimal_number | :nonspacing_mark | :spacing_mark => true
     :modifier_letter => unicode.script(char) != :common
-    else => source.is_invisible(char)
+    else => invisibles.is_invisible(char)
   }
 }
 
@@ -152,7 +151,7 @@ fn can_be_in_word(char: Char) -> Bool {
 // and so are digits, since they may be a verse number.
 fn can_spell(char: Char) -> Bool {
   if char is '\'' | '`' | '‘' | '’' | 'ʻ' | 'ʼ' | 'ʾ' | 'ʿ' { return true }
-  if source.is_invisible(char) { return false }
+  if invisibles.is_invisible(char) { return false }
   match unicode.category(char) {
     :uppercase_letter | :lowercase_letter | :titlecase_letter | :other_letter => true
     :nonspacing_mark | :spacing_mark => not is_accent(char)
