@@ -6,6 +6,8 @@
 import unicode
 
 pub fn as_judged(typed: Str) -> Text {
+  claim result.char_list() == typed.char_list().filter(char => not is_invisible(char))
+
   // Most text has none, and copying it whole is much quicker.
   if typed.is_ascii() or not typed.chars.any(char => is_invisible(char)) { return typed }
 
@@ -39,6 +41,16 @@ pub fn trim(typed: Str) -> Str {
   typed[left.size..typed.size - right.size]
 }
 
+// Returns what comes before the run of characters that ends the text, with the invisible characters
+// that touch it. That's empty if it would have nothing else.
+pub fn before_ending(typed: Str, is_in_ending: fn(Char) -> Bool) -> Str {
+  (start, ending) =
+    unicode.split_suffix_where(typed, char => is_in_ending(char) or is_invisible(char))
+  if start.is_empty() { return "" }
+  (touching, _) = unicode.split_prefix_where(ending, char => is_invisible(char))
+  typed[..start.size + touching.size]
+}
+
 // Strips a suffix, and any invisible characters that come after it.
 pub fn strip_suffix(typed: Str, suffix: Str) -> Str? {
   (rest, _) = unicode.split_suffix_where(typed, char => is_invisible(char))
@@ -54,6 +66,7 @@ pub fn is_direction_mark(char: Char) -> Bool {
 // This can be seen at the end of a line, so judged text still has it.
 pub const soft_hyphen = '\u{ad}'
 
+// Outside this module, only proofs ask this. Code tests judged text instead.
 pub fn is_invisible(char: Char) -> Bool {
   unicode.is_default_ignorable(char) and char != soft_hyphen and not is_direction_mark(char)
 }

@@ -5,6 +5,8 @@ import ./invisibles
 import ./prosody { Mark }
 import ./source { Line, Mistake }
 
+part proofs/poem
+
 // A bare mark is a syllable with no text.
 pub data Syllable { text: Text, mark: Mark }
 
@@ -12,6 +14,9 @@ pub data Syllable { text: Text, mark: Mark }
 pub data Verse { line_number: Int, syllables: List<Syllable> }
 
 pub fn Verse.marks(self) -> List<Mark> { @syllables.map(syllable => syllable.mark) }
+
+// A word, cut before the marks that end it. `typed_text` is empty if `judged_text` is.
+data Word { typed_text: Str, judged_text: Text, marks: List<Mark> }
 
 pub fn parse(contents: [u8]) -> List<Verse> {
   var verses = List<Verse>()
@@ -36,12 +41,12 @@ pub fn parse(contents: [u8]) -> List<Verse> {
 }
 
 fn parse_verse(line: Line) -> Verse {
-  words = unicode.words(line.typed)
-  syllables = words.flat_map(word => parse_word(word, line))
+  syllables = unicode.words(line.typed).flat_map(typed => parse_word(typed, line))
   has_text = syllables.any(syllable => not syllable.text.is_empty())
-  if has_text and words.first_where(word => is_only_dashes(word)) is some(dashes) {
+  has_bare_mark = syllables.any(syllable => syllable.text.is_empty())
+  if has_text and has_bare_mark and find_dashes(invisibles.as_judged(line.typed)) is some(dashes) {
     fail line.mistake(
-      "{quoted(dashes)} is only dashes, in a line that has text: "
+      "\"{dashes}\" is only dashes, in a line that has text: "
         + "leave out punctuation, and give a short syllable its text, as in d-"
     )
   }
@@ -49,82 +54,84 @@ fn parse_verse(line: Line) -> Verse {
   Verse { line_number: line.number, syllables }
 }
 
-// Among words that have text, this may be punctuation or a bullet, and not short syllables.
-fn is_only_dashes(word: Str) -> Bool {
-  word.has('-') and word.chars.all(char => char == '-' or invisibles.is_invisible(char))
+// Among words that have text, one that's only dashes may be punctuation or a bullet, and not short
+// syllables.
+fn find_dashes(judged: Str) -> Text? {
+  copy try unicode.words(judged).first_where(word => word.chars.all(char => char == '-'))
 }
 
 // A word that's only invisible characters has no syllables.
-fn parse_word(word: Str, line: Line) -> List<Syllable> {
+fn parse_word(typed: Str, line: Line) -> List<Syllable> {
   // Each mark that's typed in the word is one syllable, in order.
   claim if succeeds {
     result.map(syllable => syllable.mark)
-      == word.char_list().filter_map(char => Mark.of_symbol(char))
+      == typed.char_list().filter_map(char => Mark.of_symbol(char))
   }
 
-  if has_x_for_mark(word) {
-    fail line.mistake("{quoted(word)} has an x for a mark: write ~ for a flexible syllable")
-  }
-
-  if word.chars.first_where(char => not can_be_in_word(char)) is some(char) {
-    fail line.mistake(
-      "{quoted(word)} has {source.code_point(char)}, which isn't a mark or a letter: write =, - or ~"
-    )
-  }
-
-  (text, symbols) = split_text_from_marks(word)
-  marks = symbols.char_list().filter_map(symbol => Mark.of_symbol(symbol))
-  if marks.is_empty() and not text.is_empty() {
-    fail line.mistake("{quoted(word)} has to end with a mark: =, - or ~")
-  }
-
-  if text.chars.any(char => is_mark(char)) or (not text.is_empty() and marks.size > 1) {
-    fail line.mistake("{quoted(word)} has more than one mark: put a space between syllables")
-  }
-
-  if not text.is_empty() and not text.chars.any(char => can_spell(char)) {
-    if text.chars.any(char => unicode.is_digit(char)) {
-      fail line.mistake(
-        "{quoted(word)} has a number and no letter: "
-          + "leave out a verse number, and spell a syllable with a letter"
-      )
-    }
-
-    fail line.mistake("{quoted(word)} has no letter before its mark: a mark is =, - or ~")
-  }
-
-  prove text == word[..text.size] and symbols == word[text.size..]
-  prove word.char_list() == text.char_list() + symbols.char_list() by {
-    utf8_chars_cut(word, text.size)
-  }
-
-  prove text.char_list().filter_map(char => Mark.of_symbol(char)).is_empty()
-  marks.map(mark => Syllable { text, mark })
+  word = split_word(typed)
+  if word.refusal() is some(reason) { fail line.mistake("{word.quoted()} {reason}") }
+  word.marks.map(mark => Syllable { text: word.typed_text, mark })
 }
 
-// Cuts a word before the marks that end it. Invisible characters are part of its text only if they
-// come before those marks, and the text has something that can be seen.
-fn split_text_from_marks(word: Str) -> (Str, Str) {
-  (seen, ending) =
-    unicode.split_suffix_where(word, char => is_mark(char) or invisibles.is_invisible(char))
-  (unseen, _) = unicode.split_prefix_where(ending, char => invisibles.is_invisible(char))
-  size = if seen.is_empty() { 0 } else { seen.size + unseen.size }
-  (word[..size], word[size..])
+fn split_word(typed: Str) -> Word {
+  // Each mark that's typed is either left in the text or among the marks that end it.
+  claim marks_among(typed.char_list()) == marks_among(result.judged_text.char_list()) + result.marks
+
+  judged = invisibles.as_judged(typed)
+  (text, symbols) = unicode.split_suffix_where(judged, char => is_mark(char))
+
+  // Neither leaving out the invisible characters nor making the cut loses a mark.
+  proof visible_keeps_marks(typed.char_list())
+  proof cut_keeps_marks(judged, text, symbols)
+
+  Word {
+    typed_text: invisibles.before_ending(typed, char => is_mark(char)),
+    judged_text: text,
+    marks: symbols.char_list().filter_map(symbol => Mark.of_symbol(symbol)),
+  }
 }
 
-fn quoted(word: Str) -> Text {
-  (text, symbols) = split_text_from_marks(word)
-  "\"{text}{invisibles.as_judged(symbols)}\""
+spec fn marks_among(chars: [Char]) -> [Mark] { chars.filter_map(char => Mark.of_symbol(char)) }
+
+// Says why a word is refused, if it is. If it has several mistakes, the first one here wins.
+fn Word.refusal(self) -> Text? {
+  // No mark is lost by being taken for text.
+  claim if result is none { marks_among(@judged_text.char_list()).is_empty() }
+
+  text = @judged_text
+  if text.is_empty() { return none }
+  if has_x_for_mark(text) {
+    return "has an x for a mark: write ~ for a flexible syllable"
+  }
+
+  if text.chars.first_where(char => not can_be_in_word(char)) is some(char) {
+    return "has {source.code_point(char)}, which isn't a mark or a letter: write =, - or ~"
+  }
+
+  if @marks.is_empty() { return "has to end with a mark: =, - or ~" }
+  if @marks.size > 1 or text.chars.any(char => is_mark(char)) {
+    return "has more than one mark: put a space between syllables"
+  }
+
+  if text.chars.any(char => can_spell(char)) { return none }
+  if text.chars.any(char => unicode.is_digit(char)) {
+    return "has a number and no letter: leave out a verse number, and spell a syllable with a letter"
+  }
+
+  "has no letter before its mark: a mark is =, - or ~"
+}
+
+fn Word.quoted(self) -> Text {
+  "\"{@typed_text}{@marks.map(mark => "{mark.symbol}").join("")}\""
 }
 
 fn is_mark(char: Char) -> Bool { Mark.of_symbol(char) is not none }
 
 // Handbooks write x for a flexible syllable, so `x=` mustn't pass for one long syllable.
-fn has_x_for_mark(word: Str) -> Bool {
-  judged = invisibles.as_judged(word)
-  (judged.has('x') or judged.has('X'))
+fn has_x_for_mark(judged: Str) -> Bool {
+  judged.chars.any(char => char is 'x' | 'X')
     and judged.chars.all(
-      char => is_mark(char) or char is 'x' | 'X' or char == invisibles.soft_hyphen
+      char => char is 'x' | 'X' or char == invisibles.soft_hyphen or is_mark(char)
     )
 }
 
@@ -137,12 +144,12 @@ const spelling_signs =
 // what's allowed. If one were taken for text, the line would lose a syllable. It isn't taken for a
 // mark either, since a long dash may stand for one long syllable or for two short ones.
 fn can_be_in_word(char: Char) -> Bool {
-  if Int(char) < 0x80 or spelling_signs.chars.has(char) { return true }
+  if Int(char) < 0x80 { return true }
   match unicode.category(char) {
     :uppercase_letter | :lowercase_letter | :titlecase_letter | :other_letter => true
     :decimal_number | :nonspacing_mark | :spacing_mark => true
-    :modifier_letter => unicode.script(char) != :common
-    else => invisibles.is_invisible(char)
+    :modifier_letter if unicode.script(char) != :common => true
+    else => spelling_signs.chars.has(char)
   }
 }
 
@@ -151,7 +158,6 @@ fn can_be_in_word(char: Char) -> Bool {
 // and so are digits, since they may be a verse number.
 fn can_spell(char: Char) -> Bool {
   if char is '\'' | '`' | '‘' | '’' | 'ʻ' | 'ʼ' | 'ʾ' | 'ʿ' { return true }
-  if invisibles.is_invisible(char) { return false }
   match unicode.category(char) {
     :uppercase_letter | :lowercase_letter | :titlecase_letter | :other_letter => true
     :nonspacing_mark | :spacing_mark => not is_accent(char)
