@@ -88,7 +88,10 @@ fn run(options: Options) -> Exit {
   print_report(all, shared, likeliest, verses, options.brief)
   if not shared.is_empty() { return :meter_found }
   if options.mend {
-    print_mends(nearest.find(all, verses, likeliest.first() else all[0]), verses)
+    // The guess is only for speed. Any meter would give the same answer, but a near one lets the
+    // search give up on the others sooner.
+    guess = likeliest.first() else all[0]
+    print_mends(nearest.find(all, verses, guess), verses)
   }
 
   :no_meter
@@ -125,6 +128,8 @@ fn print_report(
   }
 }
 
+// This is apart from `print_report` for the proof. A loop in `with_stdout` can't have an invariant
+// about the output, and only does without one if it prints each item of a list that's a parameter.
 fn print_lines(all: [Meter], shared: [Meter], likeliest: [Meter], shown: [Verse], left_out: Int) {
   claim if succeeds {
     io.printed()
@@ -152,6 +157,8 @@ fn print_mends(found: Nearest, verses: [Verse]) {
   for meter in found.meters { print_mends_for(meter, verses) }
 }
 
+// This is apart from `print_mends` for the proof, which then takes one loop at a time. With both
+// loops in one function, it's found only by a long search.
 fn print_mends_for(meter: Meter, verses: [Verse]) {
   claim if succeeds {
     io.printed() == verses.flat_map(verse => report.mend_section(meter, verse).bytes)

@@ -13,8 +13,15 @@ pub fn heading(shared: [Meter]) -> Text {
   claim result.bytes.ends_with(shared.flat_map(meter => "  {meter.name}\n".bytes))
 
   if shared.is_empty() { return "No meter fits every line.\n" }
-  var text = "Every line fits {shared.size.with_noun("meter", "meters")}:\n"
-  for meter in shared { text.add("  {meter.name}\n") }
+  "Every line fits {meter_list(shared)}"
+}
+
+// Ends a heading's sentence by counting the meters, and then gives each a row.
+fn meter_list(meters: [Meter]) -> Text {
+  claim result.bytes.ends_with(meters.flat_map(meter => "  {meter.name}\n".bytes))
+
+  var text = "{meters.size.with_noun("meter")}:\n"
+  for meter in meters { text.add("  {meter.name}\n") }
   text
 }
 
@@ -106,10 +113,7 @@ pub fn nearest_heading(found: Nearest) -> Text {
   // It ends by naming each of the meters, in order.
   claim result.bytes.ends_with(found.meters.flat_map(meter => "  {meter.name}\n".bytes))
 
-  changes = found.changes.with_noun("change")
-  var text = "\nThe poem is {changes} away from {found.meters.size.with_noun("meter")}:\n"
-  for meter in found.meters { text.add("  {meter.name}\n") }
-  text
+  "\nThe poem is {found.changes.with_noun("change")} away from {meter_list(found.meters)}"
 }
 
 // Writes a paragraph for a line that doesn't fit the meter, and nothing for one that does.
