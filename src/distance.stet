@@ -4,7 +4,7 @@
 // keeps the fewest changes that make the rest of the line fit the rest of the meter.
 import ./proofs/alignment { aligns }
 import ./prosody { Action, Change, Foot, Length, Mark, Slot }
-import ./reading { Changes, makes_fit, needs, respects }
+import ./reading { Changes, makes_fit, max_count, max_list_size, needs, respects }
 import ./scansion
 
 part proofs/distance

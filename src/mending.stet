@@ -6,7 +6,7 @@
 import ./distance
 import ./proofs/alignment { aligns, opens_with }
 import ./prosody { Action, Change, Foot, Length, Mark, Mend, Slot }
-import ./reading { Changes, comes_before, makes_fit, needs, respects }
+import ./reading { Changes, comes_before, makes_fit, max_list_size, needs, respects }
 
 part proofs/mending
 
@@ -43,6 +43,9 @@ pub fn suggest(slots: [Slot], marks: [Mark]) -> Suggestion? {
   // They're in order, so none is listed twice.
   claim if result is some(found) { are_in_order(found.mends) }
 
+  // The claims below say 3 and 10 on purpose. They're what README.md promises, so a slip in
+  // `max_changes` or `max_listed` fails the proof, and doesn't change the claims with it.
+  //
   // A mend is left out only if it would come after the tenth, and `has_more` says just when one is.
   claim if result is some(found) and found.changes <= 3 {
     found.mends.size <= 10 and every mend: Mend {

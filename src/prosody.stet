@@ -1,4 +1,5 @@
-// The terms that the table, the poem and the matcher share.
+// The terms that the modules share: lengths and marks, the feet and slots of a meter, and the
+// changes that make up a mend.
 
 // The length of a syllable in a meter.
 pub table Length | symbol: Char {

@@ -1,6 +1,14 @@
-// What it means to read a line in a meter. The claims are stated in these terms, which call none
-// of the matcher's code.
+// What it means to read a line in a meter, to change a line so that it fits, and for one mend to
+// come before another. The claims are stated in these terms, which call none of the code that
+// scans or mends a line.
 import ./prosody { Action, Change, Foot, Length, Mark, Slot }
+
+// The most items that a list can have as the program runs. It's Stet's limit, and not one of ours.
+// A lemma's lists have no limit, so a lemma that relies on this one has to require it.
+pub const max_list_size = 1 << 48
+
+// `changes_needed` has to search some range, so it takes every count that the code could return.
+pub const max_count = Int.max_value()
 
 // The lengths of some feet, one after another.
 pub spec fn pattern(feet: [Foot]) -> [Length] { feet.flat_map(foot => foot.lengths) }
@@ -98,7 +106,7 @@ pub spec fn needs(slots: [Slot], marks: [Mark], count: Int) -> Bool {
 pub spec fn changes_needed(slots: [Slot], marks: [Mark]) -> Int {
   claim result >= 0
 
-  range_list(0, 1 << 63).first_where(count => needs(slots, marks, count)) else 0
+  range_list(0, max_count + 1).first_where(count => needs(slots, marks, count)) else 0
 }
 
 // Where two mends first differ, the one with a change there comes first. If both have one, they go

@@ -74,13 +74,6 @@ spec fn misses_to_show(meters: [Meter], likeliest: [Meter], verse: Verse) -> [Me
 // Returns the meters that every line fits, in the table's order.
 pub fn shared_meters(meters: [Meter], verses: [Verse]) -> List<Meter> {
   claim result == meters.filter(meter => poem_fits(meter, verses))
-  claim every meter in result {
-    meters.has(meter) and every verse in verses { verse_fits(meter, verse) }
-  }
-
-  claim every meter in meters {
-    if (every verse in verses { verse_fits(meter, verse) }) { result.has(meter) }
-  }
 
   meters.filter(meter => verses.all(verse => is_fit(meter, verse)))
 }

@@ -1,6 +1,8 @@
 // Why changes can be matched with a meter a syllable at a time, as `distance` and `mending` do.
 import ../prosody { Action, Change, Foot, Length, Mark, Slot }
-import ../reading { can_make, changed, fits, follows, is_division, makes_fit, pattern, respects }
+import ../reading {
+  can_make, changed, fits, follows, is_division, makes_fit, max_list_size, pattern, respects,
+}
 
 pub spec fn opens_with(changes: [Change], at: Int, action: Action) -> Bool {
   changes.size > 0 and changes[0].at == at and changes[0].action == action
@@ -37,7 +39,7 @@ pub spec fn aligns(
 }
 
 pub proof fn aligns_if_makes_fit(changes: [Change], slots: [Slot], marks: [Mark]) {
-  require slots.size <= 1 << 48
+  require slots.size <= max_list_size
   claim aligns(changes, [], slots, marks, 0) == makes_fit(changes, slots, marks)
 
   aligns_if_rest_fits(changes, [], slots, marks, 0)
@@ -58,7 +60,7 @@ proof fn divides_first_slot(slots: [Slot], line: [Mark], foot: Foot, feet: [Foot
 }
 
 proof fn fits_first_slot(slots: [Slot], line: [Mark]) {
-  require 0 < slots.size <= 1 << 48
+  require 0 < slots.size <= max_list_size
   claim fits(slots, line)
     == any foot in slots[0].feet { fits_after(foot.lengths, slots[1..], line) }
 
@@ -88,7 +90,7 @@ proof fn aligns_if_rest_fits(
   marks: [Mark],
   at: Int,
 ) {
-  require slots.size <= 1 << 48
+  require slots.size <= max_list_size
   claim aligns(changes, lengths, slots, marks, at)
     == (can_make(changes, marks, at) and fits_after(lengths, slots, changed(changes, marks, at)))
   decreases (slots.size, lengths.size, marks.size - at)

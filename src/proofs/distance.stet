@@ -76,7 +76,7 @@ proof fn can_open_with(
   marks: [Mark],
   at: Int,
 ) {
-  require 0 <= at <= marks.size <= 1 << 48
+  require 0 <= at <= marks.size <= max_list_size
   claim if match action {
     :drop => (slots.is_empty() or not lengths.is_empty())
       and can_do_with(count, lengths, slots, marks, at + 1)
@@ -97,7 +97,7 @@ proof fn can_open_with(
 }
 
 proof fn least_at_end(marks: [Mark], at: Int) {
-  require 0 <= at <= marks.size <= 1 << 48
+  require 0 <= at <= marks.size <= max_list_size
   claim is_least(marks.size - at, [], [], marks, at)
   decreases marks.size - at
 
@@ -122,7 +122,7 @@ proof fn least_before_length(
   marks: [Mark],
   at: Int,
 ) {
-  require 0 <= at <= marks.size <= 1 << 48, lengths.size > 0
+  require 0 <= at <= marks.size <= max_list_size, lengths.size > 0
   require is_step(counts, after, lengths[0], marks, 0), are_least(after, lengths[1..], slots, marks)
   claim every done in at..=marks.size { is_least(counts[done], lengths, slots, marks, done) }
   decreases marks.size - at
@@ -136,7 +136,7 @@ proof fn least_before_length(
 }
 
 proof fn least_is_needed(count: Int, slots: [Slot], marks: [Mark]) {
-  require is_least(count, [], slots, marks, 0), slots.size <= 1 << 48
+  require is_least(count, [], slots, marks, 0), slots.size <= max_list_size
   claim needs(slots, marks, count)
 
   prove every changes: Changes {
@@ -153,8 +153,8 @@ proof fn needs_none_if_fits(slots: [Slot], marks: [Mark]) {
 }
 
 proof fn is_changes_needed(slots: [Slot], marks: [Mark], count: Int) {
-  require count < 1 << 63
+  require count <= max_count
   claim if needs(slots, marks, count) { count == reading.changes_needed(slots, marks) }
 
-  if needs(slots, marks, count) { prove range_list(0, 1 << 63)[count] == count }
+  if needs(slots, marks, count) { prove range_list(0, max_count + 1)[count] == count }
 }

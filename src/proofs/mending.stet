@@ -206,7 +206,7 @@ proof fn kept_are_first(mends: [Mend], count: Int, slots: [Slot], marks: [Mark])
   require is_kept(mends, [], slots, marks, 0),
     needs(slots, marks, count),
     count <= max_changes,
-    slots.size <= 1 << 48
+    slots.size <= max_list_size
   claim mends.size > 0
     and every mend in mends { makes_fit(mend, slots, marks) and mend.size == count }
   claim every mend: Mend {
