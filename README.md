@@ -1,35 +1,75 @@
 # taqti
 
-Fits the marked lines of an Urdu poem to a table of meters, and names every meter that all the lines share. It prints each line divided into feet, or the first syllable where the fit fails.
+taqti is a command that helps an editor check the meter of an Urdu poem. You mark each syllable as long, short or flexible, and give it a table of meters. It names every meter that all the lines share. It prints each line divided into feet, which are small groups of syllables, or else points at the first syllable where the fit fails.
 
-## Running it
+Once it has read the files, it's proved to find every meter that fits a line, and no other. Reading the files and wording the report are mostly only tested. The last two sections say just [what's proved](#whats-proved) and [what's only tested](#whats-only-tested).
+
+## A first run
+
+Build it in this folder, with Stet:
 
     stet release -o out/taqti
 
-The command is `taqti [--brief] [--mend] TABLE [POEM]`. With no POEM, it reads standard input.
+It needs a poem and a table. In the poem, each syllable is followed by its mark, which is `=` for long, `-` for short, or `~` for flexible if it can be read either way.
 
-    $ out/taqti examples/meters.txt examples/ghalib.txt | head -7
+    $ cat examples/couplet.txt
+    di- le~ nā= dāñ= tu- jhe~ hu- ā~ kyā= hai~
+    ā= khi- ris= dar= d- kī~ da- vā= kyā= hai~
+
+The table writes each meter as its feet, with `/` between them. A foot that may stand in for another follows a `|`, and an optional extra is in parentheses.
+
+    $ cat examples/two-meters.txt
+    foot fāʿilātun: =-==
+    foot mafāʿilun: -=-=
+    meter Khafīf: fāʿilātun | --== / mafāʿilun / == | --= / (-)
+    meter Ramal: fāʿilātun / fāʿilātun / =-= / (-)
+
+Give the command the table, and then the poem:
+
+    $ out/taqti examples/two-meters.txt examples/couplet.txt
     Every line fits 1 meter:
-      Khafīf musaddas makhbūn
+      Khafīf
 
-    Line 2 fits Khafīf musaddas makhbūn:
+    Line 1 fits Khafīf:
       di- le~ nā= dāñ=  /  tu- jhe~ hu- ā~  /  kyā= hai~
       - - = =           /  - = - =          /  = =
-      faʿilātun         /  mafāʿilun        /  faʿlun
+      - - = =           /  mafāʿilun        /  = =
 
-The rows are the line as you marked it, the lengths as the meter reads them, and the feet. A line's number is its line in the file. Syllables and feet run from left to right even in Urdu script, which is printed between invisible direction marks to keep it above its own lengths. A terminal that turns Urdu around but ignores those marks still shows such a row backward.
+    Line 2 fits Khafīf:
+      ā= khi- ris= dar=  /  d- kī~ da- vā=  /  kyā= hai~
+      = - = =            /  - = - =         /  = =
+      fāʿilātun          /  mafāʿilun       /  = =
 
-    $ echo '=-== -=-= ===' | out/taqti examples/meters.txt
+The rows are the line as you marked it, the lengths as the meter reads them, and the feet, by name if they have one. A line's number is its line in the file.
+
+If you name no poem, it's read from standard input. This line has only its marks, and doesn't fit, so the syllable that fails is shown in brackets:
+
+    $ echo '=-== -=-= ===' | out/taqti examples/two-meters.txt
     No meter fits every line.
 
-    Line 1 fails Khafīf musaddas makhbūn at syllable 11: it's long, and only a short one can come here.
+    Line 1 fails Khafīf at syllable 11: it's long, and only a short one can come here.
       = - = = - = - = = = [=]
 
-It exits with 0 if the poem has a meter, 1 if it has none, 2 for a mistake in the input, and 3 if output was lost.
+The whole command is `taqti [--brief] [--mend] TABLE [POEM]`. It exits with 0 if the poem has a meter, 1 if it has none, 2 for a mistake in the input, and 3 if output was lost.
+
+## Writing the files
+
+Both files are UTF-8. Blank lines are skipped, and so are comments, which are lines that begin with `#`. If a file has mistakes, the first is reported with its line number, and no results are printed.
+
+**A poem** has one line of verse on each line. Write each syllable, in any script, followed by its mark, with spaces between syllables. Marks with no text can run together, as in `-~== -~-~ =~`. Only `=`, `-` and `~` are marks. A sign that looks like one, such as a word processor's dash, is refused, but a letter is text, so `u=` is one long syllable.
+
+**A table** defines feet and meters, one on each line, as the one above does. examples/meters.txt has 14 common meters to start from.
+
+- A foot in a meter is either a name that's defined above it, or its syllables written out.
+- `/` separates the feet.
+- `|` separates a foot from its permitted substitutions.
+- Parentheses make an optional extra, at the end of the line or between any two feet.
+
+A flexible syllable may fill a short extra, as a closing `hā= e~` has to. So beware that a line with a syllable too many can fit: `ā= khi- ris= dar= d- kī~ da- vā= kyā= hai~ jī~` fits Khafīf, with `jī~` as its `(-)`. Marking the last syllable long, as in `jī=`, prevents that at the line's end.
 
 ## Seeing only the faults
 
-With `--brief`, the report leaves out the lines that scan, and ends by counting them, if there are any. The heading and the exit code stay the same, so a poem that has a meter gets just its heading and the count. Here a syllable is taken out of Ghalib's ghazal:
+With `--brief`, the report leaves out the lines that scan, and ends by counting them, if there are any. Blank lines and comments aren't counted. The heading and the exit code stay the same, so a poem that has a meter gets just its heading and the count. examples/ghalib.txt has a comment, the couplet above and one more. Here a syllable is taken out of its second line of verse:
 
     $ sed 's/dar= d-/dar=/' examples/ghalib.txt | out/taqti --brief examples/meters.txt
     No meter fits every line.
@@ -69,33 +109,22 @@ Where two mends first differ, a turn comes first, then a drop, an added long, an
 
 For a line that doesn't fit, the time grows with its length times the meter's. That's a few hundredths of a second for a meter of 200 feet.
 
-## The files
+## Rarer cases
 
-Both are UTF-8. Blank lines are skipped, and so are comments, which are lines that begin with `#`.
-
-An invisible character, such as a non-joiner (U+200C) or a zero-width space (U+200B), never changes whether a file is accepted, or how a line scans. A syllable's text and a name are printed with those that they have, and the others aren't printed. A soft hyphen isn't one of these, since it can be seen, and is refused except in a name or a comment.
-
-**A poem** has one line of verse on each line. The marks are `=` for long, `-` for short and `~` for flexible. Write each syllable, in any script, followed by its mark, with spaces between syllables. Marks with no text can run together, as in `-~== -~-~ =~`. Only those three characters are marks. A sign that looks like one, such as a word processor's dash, is refused, but a letter is text, so `u=` is one long syllable.
+### Typing that could be misread
 
 - In a line where any syllable has text, a word that's only dashes, such as `-` or `--`, is refused, since it may be punctuation or a bullet. Other bare marks can be mixed with text, as in `=-== -=-= kyā= hai~`. But a dash among bare marks is a syllable, so a bullet before a line with no text isn't caught.
 - Digits, in any script, aren't enough for a syllable's text, so a verse number such as `1-`, `۱-` or `(1)-` is refused. But `3ish=` is a syllable, and so is a number with a letter, such as `1a-`.
-- A line that begins with `#` and then directly a digit, in any script, is refused, since `#3` may number a verse. But `# 3` begins a comment, so a line that's numbered that way is skipped.
+- A line of a poem that begins with `#` and then directly a digit, in any script, is refused, since `#3` may number a verse. But `# 3` begins a comment, so a line that's numbered that way is skipped.
+- Wherever a table writes out a foot, its marks are all together, as in `=-==`, or all apart, as in `= - = =`. So `=-== --==`, which has lost its `|`, is refused, and so is `=- ==`. But two feet whose marks are all apart, or all together, are one foot.
 
-**A table** defines feet and meters, one on each line:
+### Urdu script on a screen
 
-    foot fāʿilātun: =-==
-    foot mafāʿilun: -=-=
-    meter Khafīf: fāʿilātun | --== / mafāʿilun / == | --= / (-)
+Syllables and feet run from left to right even in Urdu script, which is printed between invisible direction marks to keep it above its own lengths. A terminal that turns Urdu around but ignores those marks still shows such a row backward.
 
-- A foot in a meter is either a name that's defined above it, or its syllables written out.
-- Wherever a foot is written out, its marks are all together, as in `=-==`, or all apart, as in `= - = =`. So `=-== --==`, which has lost its `|`, is refused, and so is `=- ==`. But two feet whose marks are all apart, or all together, are one foot.
-- `/` separates the feet.
-- `|` separates a foot from its permitted substitutions.
-- Parentheses make an optional extra, at the end of the line or between any two feet.
+### Invisible characters
 
-A flexible syllable may fill a short extra, as a closing `hā= e~` has to. So beware that a line with a syllable too many can fit: `ā= khi- ris= dar= d- kī~ da- vā= kyā= hai~ jī~` fits Khafīf, with `jī~` as its `(-)`. Marking the last syllable long, as in `jī=`, prevents that at the line's end.
-
-examples/meters.txt has 14 common meters to start from.
+An invisible character, such as a non-joiner (U+200C) or a zero-width space (U+200B), never changes whether a file is accepted, or how a line scans. A syllable's text and a name are printed with those that they have, and the others aren't printed. A soft hyphen isn't one of these, since it can be seen, and is refused except in a name or a comment.
 
 ## What's proved
 
@@ -134,6 +163,8 @@ With `--mend`:
 The proofs don't say that a run will finish. src/reading.stet and the tops of src/survey.stet, src/nearest.stet and src/mending.stet define their terms.
 
 ## What's only tested
+
+These are checked by tests, and have no proof:
 
 - Reading the command line, and the rest of reading the two files: splitting them into lines and words, each line's number, a syllable's text, all of the table's notation, what's refused, and that the first mistake is the one reported.
 - That invisible characters never change an answer. Files with them are compared with the same files without.

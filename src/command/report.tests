@@ -7,6 +7,29 @@ import ../printout
 import ../prosody { Meter }
 import ./samples { example_poem, example_table, khafif_table, second_line, small_table }
 
+const readme_table: [u8] = embed "../../examples/two-meters.txt"
+const readme_poem: [u8] = embed "../../examples/couplet.txt"
+
+test "the first example in README.md runs as it's shown" with scenarios {
+  stdout = """
+    Every line fits 1 meter:
+      Khafīf
+
+    Line 1 fits Khafīf:
+      di- le~ nā= dāñ=  /  tu- jhe~ hu- ā~  /  kyā= hai~
+      - - = =           /  - = - =          /  = =
+      - - = =           /  mafāʿilun        /  = =
+
+    Line 2 fits Khafīf:
+      ā= khi- ris= dar=  /  d- kī~ da- vā=  /  kyā= hai~
+      = - = =            /  - = - =         /  = =
+      fāʿilātun          /  mafāʿilun       /  = =
+
+    """
+
+  expect run_on_files(readme_table, readme_poem) == CommandResult { stdout }
+}
+
 test "Ghalib's ghazal is in Khafif" with scenarios {
   result = run_on_files(example_table, example_poem)
   expect result.exit_code == 0

@@ -1,0 +1,4 @@
+foot fāʿilātun: =-==
+foot mafāʿilun: -=-=
+meter Khafīf: fāʿilātun | --== / mafāʿilun / == | --= / (-)
+meter Ramal: fāʿilātun / fāʿilātun / =-= / (-)
