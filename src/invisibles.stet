@@ -58,7 +58,7 @@ pub fn strip_suffix(typed: Str, suffix: Str) -> Str? {
 }
 
 // Text editors put these around punctuation in Urdu text. U+FEFF begins some files, and is left
-// where two were joined. They're never printed, so even typed text has none.
+// where two were joined. They're dropped as a file is read, so even typed text has none.
 pub fn is_direction_mark(char: Char) -> Bool {
   Int(char) is 0x061c | 0x200e | 0x200f | 0x202a..=0x202e | 0x2066..=0x2069 | 0xfeff
 }

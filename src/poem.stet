@@ -115,7 +115,8 @@ fn Word.refusal(self) -> Text? {
 
   if text.chars.any(char => can_spell(char)) { return none }
   if text.chars.any(char => unicode.is_digit(char)) {
-    return "has a number and no letter: leave out a verse number, and spell a syllable with a letter"
+    return "has a number and no letter: "
+      + "leave out a verse number, and spell a syllable with a letter"
   }
 
   "has no letter before its mark: a mark is =, - or ~"

@@ -32,6 +32,8 @@ pub fn each_line(contents: [u8], handle: fn(Line) fails Mistake) {
   for index, bytes in rows {
     line_number = index + 1
     raw = bytes.utf8() else fail Mistake { line_number, message: "the text isn't UTF-8" }
+
+    // CR LF is a line ending even with invisible characters between the two.
     is_ended = line_number < rows.size
     row = if is_ended { invisibles.strip_suffix(raw, "\r") else raw } else { raw }
     printable = printable_text(row, line_number)
